@@ -1,0 +1,103 @@
+// Demands on the times of numbered events, and the search for a schedule that meets them all. This
+// is a simple temporal network. It knows no names, so nothing that it works out can hold one.
+import ./minutes { Minutes }
+
+pub type Event = Size
+
+// Times are counted from this event, so a window is a gap from it.
+pub const epoch: Event = 0
+
+// `to` comes at least `min` minutes after `from`. A maximum is a negative minimum the other way.
+pub data Demand { from: Event, to: Event, min: Minutes }
+
+// The times between which every event happens.
+pub data Period { first: Minutes, last: Minutes }
+
+// The events are numbered from 0 up to `size`.
+pub type Network {
+  pub readonly size: Size,
+  pub readonly period: Period,
+  pub readonly demands: List<Demand>,
+}
+  claim @size > epoch and every demand in @demands { demand.from < @size and demand.to < @size }
+
+pub spec fn meets(times: [Int], demand: Demand) -> Bool {
+  demand.from < times.size
+    and demand.to < times.size
+    and times[demand.to] - times[demand.from] >= demand.min
+}
+
+// Whether these times, one for each event, are a workable schedule.
+pub spec fn Network.allows(self, times: [Int]) -> Bool {
+  times.size == @size and every demand in @demands { meets(times, demand) }
+}
+
+// Returns a network that has `epoch` and `event_count` other events, anywhere in the period.
+pub fn Network.new(event_count: Size, period: Period) -> Network {
+  var demands = List<Demand>()
+  for event in 1..event_count + 1 {
+    demands.push(Demand { from: epoch, to: event, min: period.first })
+    demands.push(Demand { from: event, to: epoch, min: -period.last })
+  }
+
+  Network { size: event_count + 1, period, demands }
+}
+
+pub fn Network.add(edit self, demands: [Demand]) {
+  require every demand in demands { demand.from < @size and demand.to < @size }
+  claim @demands == old @demands + demands
+
+  @demands.extend(demands)
+}
+
+// In a loop, each demand begins where the last one ended, and the last ends where the first began.
+// Their minimums add up to more than 0, so the first event would have to come after itself.
+pub type Outcome = workable(times: List<Int>) | impossible(chain: List<Demand>)
+
+// Finds a schedule by the Bellman-Ford method, which delays events until every demand is met.
+pub fn Network.solve(self) -> Outcome {
+  var times = List.filled(@size, 0)
+  var causes = List<Demand?>.filled(@size, none)  // the demand that last delayed each event
+  loop {
+    var last_delayed: Event? = none
+    for demand in @demands {
+      earliest = times[demand.from] + demand.min
+      if times[demand.to] < earliest {
+        times[demand.to] = earliest
+        causes[demand.to] = demand
+        last_delayed = demand.to
+      }
+    }
+
+    // A delay in the nth pass has a chain of at least n causes, so there are at most `size` passes.
+    event = last_delayed else return :workable(times)
+    chain = find_loop(causes, event) else continue
+    if not @is_impossible_loop(chain) { panic("a loop of causes is always impossible") }
+    return :impossible(chain)
+  }
+}
+
+// Follows the causes back from an event, and returns the loop that they run into, if any. It begins
+// at its lowest event, so that it doesn't depend on where the search entered it.
+fn find_loop(causes: [Demand?], start: Event) -> List<Demand>? {
+  var is_seen = List.filled(causes.size, false), trail = List<Demand>(), event = start
+  while not is_seen[event] {
+    is_seen[event] = true
+    cause = try causes[event]
+    trail.push(cause)
+    event = cause.from
+  }
+
+  entry = trail.find_where(cause => cause.to == event) else panic("the event was seen")
+  chain = trail[entry..].reversed()
+  lowest = chain.find_min_by(demand => demand.from) else panic("a loop isn't empty")
+  chain[lowest..] + chain[..lowest]
+}
+
+pub fn Network.is_impossible_loop(self, chain: [Demand]) -> Bool {
+  chain.size > 0
+    and chain.all(demand => @demands.has(demand))
+    and every i in 1..chain.size { chain[i].from == chain[i - 1].to }
+    and chain[0].from == chain[chain.size - 1].to
+    and chain.sum(demand => demand.min) > 0
+}

@@ -1,0 +1,50 @@
+import ./small_worlds { SmallWorld, network_of, workable_schedules }
+
+fn demand_of(from: Event, to: Event, min: Minutes) -> Demand { Demand { from, to, min } }
+
+fn day_with(event_count: Size, demands: [Demand]) -> Network {
+  var day = Network(event_count, Period { first: 0, last: 1440 })
+  day.add(demands)
+  day
+}
+
+test "a schedule is found exactly when there is one" (world: SmallWorld) {
+  schedules = workable_schedules(world)
+  match network_of(world).solve() {
+    :workable(times) => expect schedules.has(times.map(time => time - times[epoch]))
+    :impossible(_) => expect schedules.is_empty()
+  }
+}
+
+test "a loop leaves out the demands that aren't part of it" {
+  chain = [demand_of(1, 2, 30), demand_of(2, 3, 30), demand_of(3, 1, -59)]
+  day = day_with(4, [chain[2], demand_of(3, 4, 5), chain[1], chain[0]])
+  expect day.solve() is :impossible(found) and found == chain
+}
+
+test "a loop that adds up to exactly 0 is workable" {
+  expect day_with(2, [demand_of(1, 2, 30), demand_of(2, 1, -30)]).solve() is :workable(_)
+}
+
+test "the period can be part of a loop" {
+  expect day_with(2, [demand_of(1, 2, 1441)]).solve() is :impossible(found)
+    and found == [demand_of(epoch, 1, 0), demand_of(1, 2, 1441), demand_of(2, epoch, -1440)]
+}
+
+test "a long chain in the worst order is solved" {
+  chain = List.filled_by(299, i => demand_of(299 - i, 300 - i, 1))
+  expect day_with(300, chain).solve() is :workable(times) and times[300] - times[1] == 299
+}
+
+test "the check of a loop rejects one that's empty, open, broken, possible or made up" {
+  there = demand_of(1, 2, 30)
+  back = demand_of(2, 1, -29)
+  loose = demand_of(2, 1, -30)
+  day = day_with(2, [there, back, loose])
+  expect day.is_impossible_loop([there, back])
+  expect not day.is_impossible_loop([])
+  expect not day.is_impossible_loop([there])
+  expect not day.is_impossible_loop([there, there, back])
+  expect not day.is_impossible_loop([there, loose])
+  expect not day.is_impossible_loop([there, demand_of(2, 1, 0)])
+}

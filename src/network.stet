@@ -43,6 +43,15 @@ pub fn Network.new(event_count: Size, period: Period) -> Network {
   Network { size: event_count + 1, period, demands }
 }
 
+// The period's limits on an event's time. The epoch's own time is 0.
+pub fn Period.earliest(self, event: Event) -> Minutes {
+  if event == epoch { 0 } else { @first }
+}
+
+pub fn Period.latest(self, event: Event) -> Minutes {
+  if event == epoch { 0 } else { @last }
+}
+
 pub fn Network.add(edit self, demands: [Demand]) {
   require every demand in demands { demand.from < @size and demand.to < @size }
   claim @demands == old @demands + demands

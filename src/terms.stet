@@ -5,6 +5,7 @@
 //
 // A gap is the time of TO minus the time of FROM. Both ends are included, and `*` leaves one open.
 import ./minutes { Minutes }
+import ./network { Demand, Event, epoch }
 
 pub data Range { min: Minutes?, max: Minutes? }
 
@@ -34,4 +35,19 @@ pub fn Term.format(self) -> Text {
 
 fn Range.format(self, format_end: fn(Minutes) -> Text) -> Text {
   "{@min.map(format_end) else "*"} {@max.map(format_end) else "*"}"
+}
+
+// Returns none if the term names an event that isn't one of these.
+pub fn Term.demands(self, events: Map<Text, Event>) -> List<Demand>? {
+  match self {
+    :window(event, range) => range.demands(epoch, try events.get(event))
+    :gap(from, to, range) => range.demands(try events.get(from), try events.get(to))
+  }
+}
+
+fn Range.demands(self, from: Event, to: Event) -> List<Demand> {
+  var demands = List<Demand>()
+  if @min is some(least) { demands.push(Demand { from, to, min: least }) }
+  if @max is some(most) { demands.push(Demand { from: to, to: from, min: -most }) }
+  demands
 }

@@ -1,0 +1,115 @@
+// Reads the file in which the operator writes the depot's limits. README.md has its format.
+import ./depot { Depot, Handovers }
+import ./minutes
+import ./names { Name }
+import ./network { Demand, Event, Network, Period }
+import ./terms
+
+pub table Problem | message: Literal {
+  no_period       | "the file has to begin with `period FIRST LAST`, in order, as in 2027-03-01T08:30Z"
+  unreadable      | "this isn't a handover, crew, event, window or gap line, as README.md gives them"
+  bad_name        | "a name is 1 to 64 lower-case letters, digits and dashes"
+  repeated        | "an event already has that name"
+  undeclared      | "this names an event that no earlier line declares"
+  names_crew      | "neighbors see a handover's name, so it can't have a crew member's name in it"
+  impossible      | "these limits can't all hold within the period"
+}
+
+pub data Mistake { lines: List<Int>, problem: Problem }
+
+pub Mistake is Shown {
+  fn text(self) -> Text {
+    place = if @lines.size == 1 { "line" } else { "lines" }
+    "{place} {@lines.map(line => "{line}").join(", ")}: {@problem.message}"
+  }
+}
+
+// What the lines so far have said.
+type Draft {
+  events: Map<Text, Event> = Map(),
+  crew: Set<Text> = Set(),
+  handovers: Map<Text, Handovers> = Map(),
+  handover_lines: Map<Text, Int> = Map(),
+  demands: List<Demand> = [],
+  demand_lines: Map<Demand, Int> = Map(),
+}
+
+pub fn parse(text: Str) -> Depot {
+  var period: Period? = none, draft = Draft {}
+  for index, line in text.lines() {
+    words = line.cut('#').0.words().list()
+    if words.is_empty() { continue }
+    {
+      if period is none {
+        period = parse_period(words) else fail Problem.no_period
+      } else {
+        draft.add_line(words, index + 1)
+      }
+    } catch problem {
+      fail Mistake { lines: [index + 1], problem }
+    }
+  }
+
+  draft.finish(period else fail Mistake { lines: [1], problem: :no_period })
+}
+
+fn parse_period(words: [Str]) -> Period? {
+  ["period", first, last] = words else return none
+  period = Period { first: try minutes.parse_time(first), last: try minutes.parse_time(last) }
+  if period.first <= period.last { period } else { none }
+}
+
+fn Draft.add_line(edit self, words: [Str], line: Int) {
+  match words {
+    ["handover", name, _, ..] => {
+      event = @declare(checked(name))
+      @handover_lines[name] = line
+      for neighbor in words[2..] { @handovers.get_or_insert(neighbor, Map()).put(name, event) }
+    }
+    ["crew", member, _, ..] => {
+      @crew.add(checked(member))
+      for name in words[2..] { _ = @declare("{member}.{checked(name)}") }
+    }
+    ["event", _, ..] => for name in words[1..] { _ = @declare(checked(name)) }
+    else => {
+      term = terms.parse(words) else fail Problem.unreadable
+      for demand in term.demands(@events) else fail Problem.undeclared {
+        @demands.push(demand)
+        @demand_lines[demand] = line
+      }
+    }
+  }
+}
+
+fn checked(name: Str) -> Name { Name.of(name) else fail Problem.bad_name }
+
+fn Draft.declare(edit self, name: Str) -> Event {
+  if @events.has(name) { fail Problem.repeated }
+  event = @events.size + 1
+  @events[name] = event
+  event
+}
+
+fn Draft.finish(self, period: Period) -> Depot {
+  for name, line in @handover_lines {
+    if @names_crew(name) { fail Mistake { lines: [line], problem: :names_crew } }
+  }
+
+  var limits = Network(@events.size, period)
+  limits.add(@demands)
+  if limits.solve() is :impossible(chain) {
+    // The period's own demands have no line here.
+    lines = Set.of(chain.filter_map(demand => @demand_lines.get(demand))).keys().sorted()
+    fail Mistake { lines, problem: :impossible }
+  }
+
+  Depot { limits, handovers: @handovers }
+}
+
+// Only whole words count, so that al doesn't rule out central.
+fn Draft.names_crew(self, handover: Str) -> Bool {
+  words = handover.split('-').list()
+  any first in 0..words.size {
+    any end in first + 1..words.size + 1 { @crew.has(words[first..end].join("-")) }
+  }
+}

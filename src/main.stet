@@ -1,29 +1,37 @@
-// negotiator --listen HOST:PORT [--data DIR]
+// negotiator --depot FILE --listen HOST:PORT [--data DIR]
 //
 // A crew depot's peer, which narrows shared handover times with its neighbors. TOKENS holds their
 // names and tokens. README.md has the protocol.
 import cli
+import io
 import net
 import system
 import tasks
 import server/config
 import server/listener
 import server/saved_state
+import ./depot { Depot }
+import ./depot_file
 import ./state { database }
 import ./talk
 
 data Options is cli.Cli {
+  depot: cli.File,      // the depot's own limits
   listen: net.Address,  // where neighbors connect
   data: cli.File?,      // the folder that holds the proposals (data by default)
 }
 
-fn serve(address: net.Address, tokens: config.Tokens) {
+fn load_depot(file: cli.File) -> Depot {
+  depot_file.parse(io.read_text(file.path())) catch e { fail config.invalid("--depot", "{e}") }
+}
+
+fn serve(address: net.Address, tokens: config.Tokens, depot: Depot) {
   has_listened = listener.serve(
     address.host,
     address.port,
     talk.options,
     port => Console.line("listening on {address.line_with_port(port)}"),
-    connection => talk.handle_connection(edit connection, tokens),
+    connection => talk.handle_connection(edit connection, tokens, depot),
     talk.send_goodbye,
   )
   if not has_listened { tasks.quit(1) }
@@ -35,8 +43,15 @@ fn main() {
   system.private_file_modes()
   options = cli.read<Options>("negotiator")
   tokens = config.tokens_from_env("TOKENS")
+  depot = load_depot(options.depot)
+  for neighbor, _ in depot.handovers {
+    if not tokens.has(neighbor) {
+      Log.line("neighbor {neighbor} has no token, so it can't call")
+    }
+  }
+
   data: Path = options.data?.path() else "data"
   with saved_state.Store = database.open_in(data, saved_state.Options {}) {
-    database.upkeep().run(() => serve(options.listen, tokens))
+    database.upkeep().run(() => serve(options.listen, tokens, depot))
   }
 }

@@ -1,7 +1,8 @@
 // Reads a request's line, and writes a reply's.
-import ./state { Proposal }
+import ./negotiation { Proposal }
+import ./terms { Term }
 
-pub type Request = list
+pub type Request = show | list
 
 // Why a request was rejected. The caller gets "ERR" and the case's name, and never its own words.
 pub type Rejection =
@@ -20,8 +21,9 @@ pub fn parse_hello(line: [u8]) -> Str? {
 pub fn parse(line: [u8]) -> Request {
   text = line.utf8() else fail Rejection.unknown
   match text.words().list() {
+    ["SHOW"] => :show
     ["LIST"] => :list
-    ["LIST", ..] => fail Rejection.bad
+    ["SHOW" | "LIST", ..] => fail Rejection.bad
     else => fail Rejection.unknown
   }
 }
@@ -33,6 +35,8 @@ pub fn ok(lines: [Text]) -> Text {
 }
 
 pub fn rejected(reason: Rejection) -> Text { "ERR {reason.name}\n" }
+
+pub fn offer(terms: [Term]) -> Text { ok(terms.map(term => term.format())) }
 
 pub fn listing(proposals: [Proposal]) -> Text {
   ok(proposals.map(proposal => {

@@ -3,9 +3,8 @@
 import server/saved_state
 import server/store
 import ./names { Name }
+import ./negotiation { Proposal }
 import ./terms { Term }
-
-pub data Proposal { neighbor: Text, id: Name, terms: List<Term> }
 
 // The key is the neighbor and its id for the proposal.
 pub type State { proposals: store.Table<(Text, Name), List<Term>> = store.Table() }
@@ -19,10 +18,11 @@ pub State is saved_state.Stored {
   fn rules(_before: State, _after: State, edit _tx: saved_state.Tx) {}
 }
 
-// Returns them in the order of their ids.
+// Returns them in the order of their neighbors, and then of their ids.
+pub fn State.standing(self) -> List<Proposal> {
+  @proposals.all().to_list().map(((key, terms)) => Proposal { neighbor: key.0, id: key.1, terms })
+}
+
 pub fn State.proposals_of(self, neighbor: Str) -> List<Proposal> {
-  @proposals.all()
-    .under(neighbor)
-    .to_list()
-    .map(((key, terms)) => Proposal { neighbor, id: key.1, terms })
+  @standing().filter(proposal => proposal.neighbor == neighbor)
 }

@@ -1,8 +1,11 @@
 // Handles one connection: it signs a neighbor in, and then answers each line.
+import cores
 import net
 import server/auth_throttle
 import server/config
 import server/listener
+import ./depot { Depot }
+import ./negotiation { Proposal }
 import ./protocol { Rejection }
 import ./state { database }
 
@@ -16,7 +19,11 @@ pub const options: listener.Options = listener.Options {
   files_per_connection: 0,
 }
 
-pub fn handle_connection(edit connection: listener.Connection, tokens: config.Tokens) {
+pub fn handle_connection(
+  edit connection: listener.Connection,
+  tokens: config.Tokens,
+  depot: Depot,
+) {
   neighbor = sign_in(edit connection, tokens) catch Rejection(reason) {
     return connection.send(protocol.rejected(reason))
   }
@@ -25,12 +32,10 @@ pub fn handle_connection(edit connection: listener.Connection, tokens: config.To
   loop {
     connection.mark_idle()  // A shutdown doesn't wait for a connection that is between requests.
     line = connection.read_line(max_line_size)
-    reply = respond(neighbor, line) catch e {
-      match e {
-        // The caller may be speaking another protocol, so its later lines mustn't run as commands.
-        :unknown => return connection.send(protocol.rejected(:unknown))
-        else => protocol.rejected(e)
-      }
+    reply = respond(depot, neighbor, line) catch Rejection(reason) {
+      // The caller may be speaking another protocol, so its later lines mustn't run as commands.
+      if reason is :unknown { return connection.send(protocol.rejected(reason)) }
+      protocol.rejected(reason)
     }
 
     connection.send(reply)
@@ -49,10 +54,20 @@ fn sign_in(edit connection: listener.Connection, tokens: config.Tokens) -> Text 
   }
 }
 
-fn respond(neighbor: Str, line: [u8]) -> Text {
+fn respond(depot: Depot, neighbor: Str, line: [u8]) -> Text {
   match protocol.parse(line) {
+    :show => reply_with_offer(depot, database.state().standing(), neighbor)
     :list => protocol.listing(database.state().proposals_of(neighbor))
   }
+}
+
+fn reply_with_offer(depot: Depot, standing: [Proposal], neighbor: Str) -> Text {
+  in_background(() => protocol.offer(negotiation.offer(depot, standing, neighbor)))
+}
+
+// A large depot's reply takes a while to work out, and other neighbors are served meanwhile.
+fn in_background(write_reply: pure fn() -> Text uses nothing) -> Text {
+  cores.compute(write_reply) else fail listener.EndReason.aborted
 }
 
 pub fn send_goodbye(socket: net.Conn, reason: listener.EndReason) {

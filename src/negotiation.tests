@@ -34,3 +34,49 @@ test "a proposal can only name its neighbor's handovers" {
   term = "gap t101 {each("t303", "ana.on", "t999")} 0 *"
   expect proposal("north", "p", term).demands(depot_file.parse(central)) is none
 }
+
+// Returns the shortfall, and then each step of the loop.
+fn conflict_for(neighbor: Str, proposals: [Proposal]) -> List<Text> {
+  depot = depot_file.parse(central)
+  expect not is_workable(depot, proposals)
+  found = conflict(depot, proposals, neighbor)
+  ["{found.shortfall}"]
+    + found.steps.map(step => "{step.proposal else "ours"} {step.term.format()}")
+}
+
+test "a loop shows the crew's limits as one demand of the depot's" {
+  late = proposal("north", "late", "window t101 2027-03-01T09:00Z *")
+  soon = proposal("north", "soon", "window t202 * 2027-03-01T13:15Z")
+  expect conflict_for("north", [late, soon]) == [
+    "15",
+    "late window t101 2027-03-01T09:00Z *",
+    "ours gap t101 t202 270 *",
+    "soon window t202 * 2027-03-01T13:15Z",
+  ]
+}
+
+test "a loop shows another neighbor's proposal as the depot's demand" {
+  early = proposal("east", "early", "window t303 * 2027-03-01T14:00Z")
+  late = proposal("north", "late", "window t101 2027-03-01T07:46Z *")
+  expect conflict_for("north", [early, late])
+    == ["1", "late window t101 2027-03-01T07:46Z *", "ours window t101 * 2027-03-01T07:45Z"]
+}
+
+test "a proposal can conflict with itself" {
+  expect conflict_for("north", [proposal("north", "p", "gap t101 t202 310 300")])
+    == ["10", "p gap t101 t202 310 *", "p gap t101 t202 * 300"]
+  expect conflict_for("north", [proposal("north", "p", "gap t101 t101 5 *")])
+    == ["5", "p gap t101 t101 5 *"]
+}
+
+test "a demand that both sides make is shown as the depot's" {
+  expect conflict_for("north", [proposal("north", "p", "gap t101 t202 270 260")])
+    == ["10", "ours gap t101 t202 270 *", "p gap t101 t202 * 260"]
+}
+
+test "the most extreme times and gaps are explained" {
+  expect conflict_for("east", [proposal("east", "p", "window t303 * 0000-01-01T00:00Z")])[1..]
+    == ["ours window t303 2027-03-01T13:00Z *", "p window t303 * 0000-01-01T00:00Z"]
+  expect conflict_for("north", [proposal("north", "p", "gap t101 t202 9999999999 *")])
+    == ["9999999609", "p gap t101 t202 9999999999 *", "ours gap t101 t202 * 390"]
+}

@@ -5,6 +5,10 @@ import ./network { Demand, Event, Network, epoch }
 // `to` can come from `min` to `max` minutes after `from`.
 pub data Gap { from: Event, to: Event, min: Minutes, max: Minutes }
 
+pub fn Gap.demands(self) -> List<Demand> {
+  [Demand { from: @from, to: @to, min: @min }, Demand { from: @to, to: @from, min: -@max }]
+}
+
 // There's a window for each event, which is its gap from the epoch. A pair of events only has a
 // gap if that's tighter than their two windows already make it.
 pub data Outline { windows: List<Gap>, gaps: List<Gap> }

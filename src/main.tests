@@ -1,5 +1,8 @@
 // These tests run the real main on a simulated network, disk and clock.
-import server/scenarios { checkpoint, run_command, send_sigterm, write_bytes, write_file }
+import tasks
+import server/scenarios {
+  power_loss, set_disk_fault, start, checkpoint, run_command, send_sigterm, write_bytes, write_file,
+}
 
 with scenarios
 
@@ -42,6 +45,125 @@ test "each neighbor is shown just its own handovers" {
     for neighbor in ["north", "east"] { sign_in(neighbor, neighbor) }
     expect send("north", "SHOW") == open_to_north
     expect send("east", "SHOW") == open_to_east
+  })
+}
+
+const morning = "PROPOSE morning window t101 2027-03-01T09:00Z 2027-03-01T09:30Z"
+const morning_listed = "OK 1\nmorning window t101 2027-03-01T09:00Z 2027-03-01T09:30Z"
+
+const after_morning = """
+  OK 3
+  window t101 2027-03-01T09:00Z 2027-03-01T09:30Z
+  window t202 2027-03-01T13:30Z 2027-03-01T16:00Z
+  gap t101 t202 270 390
+  """
+
+test "a proposal narrows everyone's windows, and only its maker can list it" {
+  with_server(() => {
+    for neighbor in ["north", "east"] { sign_in(neighbor, neighbor) }
+    expect send("north", morning) == after_morning
+    expect send("north", "LIST") == morning_listed
+    expect send("east", "SHOW") == "OK 1\nwindow t303 2027-03-01T15:15Z 2027-03-01T19:00Z"
+    expect send("east", "LIST") == "OK 0"
+  })
+}
+
+test "an impossible proposal gets a loop, and none of its terms stands" {
+  with_server(() => {
+    sign_in("north", "north")
+    expect send("north", morning) == after_morning
+    expect send("north", "PROPOSE back gap t101 t202 * 300;window t202 * 2027-03-01T13:15Z") == """
+      IMPOSSIBLE 3 15
+      yours morning window t101 2027-03-01T09:00Z *
+      ours gap t101 t202 270 *
+      yours back window t202 * 2027-03-01T13:15Z
+      """
+    expect send("north", "SHOW") == after_morning
+    expect send("north", "LIST") == morning_listed
+  })
+}
+
+test "a proposal replaces the one with its id, unless it's refused" {
+  with_server(() => {
+    sign_in("north", "north")
+    expect send("north", "PROPOSE morning window t101 * 2027-03-01T07:00Z").starts_with("OK 3")
+    expect send("north", morning) == after_morning
+    expect send("north", "PROPOSE morning gap t101 t202 * 10").starts_with("IMPOSSIBLE")
+    expect send("north", "LIST") == morning_listed
+  })
+}
+
+test "a crew's event or another neighbor's handover looks like one that doesn't exist" {
+  with_server(() => {
+    sign_in("north", "north")
+    for name in ["ana.on", "t303", "t999"] {
+      expect send("north", "PROPOSE p window t101 * *; window {name} * *") == "ERR unshared"
+    }
+
+    expect send("north", "LIST") == "OK 0"
+  })
+}
+
+test "a malformed proposal is rejected, and the connection stays open" {
+  with_server(() => {
+    sign_in("north", "north")
+    for rest in ["", "p", "P window t101 * *", "p window t101 * *;", "p gap t101 t202 0 1e99"] {
+      expect send("north", "PROPOSE {rest}") == "ERR bad"
+    }
+  })
+}
+
+test "a neighbor that has used its quota can still replace a proposal, and others can propose" {
+  with_server(() => {
+    for neighbor in ["north", "east"] { sign_in(neighbor, neighbor) }
+    bulk = List.filled(state.max_terms - 1, "window t101 * *").join(";")
+    expect send("north", "PROPOSE bulk {bulk}") == open_to_north
+    expect send("north", "PROPOSE morning window t101 * *") == open_to_north
+    expect send("north", "PROPOSE more window t101 * *") == "ERR quota"
+    expect send("north", morning) == after_morning
+    expect send("east", "PROPOSE more window t303 * *").starts_with("OK 1")
+  })
+}
+
+test "when two neighbors want the same freedom at once, just one gets it" {
+  with_server(() => {
+    for neighbor in ["north", "east"] { sign_in(neighbor, neighbor) }
+    (north, east) = simulate(
+      only: [],
+      () => tasks.all(
+        () => send("north", morning),
+        () => send("east", "PROPOSE early window t303 * 2027-03-01T14:00Z"),
+      ),
+    )
+    expect [north, east].map(reply => Text(reply.cut(' ').0)).sorted() == ["IMPOSSIBLE", "OK"]
+    expect send("north", "LIST") == if north == after_morning { morning_listed } else { "OK 0" }
+  })
+}
+
+// ## Failures
+
+test "a proposal that can't be saved doesn't narrow anything" {
+  with_server(() => {
+    sign_in("north", "north")
+    set_disk_fault(:full)
+    expect send("north", morning) == "ERR down"
+    expect send("north", "SHOW") == open_to_north
+
+    set_disk_fault(:ok)
+    expect send("north", morning) == after_morning
+  })
+}
+
+test "whatever fails, a confirmed proposal is kept" {
+  with_server(() => {
+    sign_in("writer", "north")
+    reply = simulate(() => send("writer", morning))
+    power_loss()
+    start([])
+
+    sign_in("reader", "north")
+    shown = send("reader", "SHOW")
+    expect shown == after_morning or (shown == open_to_north and reply != after_morning)
   })
 }
 

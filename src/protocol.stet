@@ -1,16 +1,20 @@
 // Reads a request's line, and writes a reply's.
-import ./negotiation { Proposal }
+import ./names { Name }
+import ./negotiation { Conflict, Proposal }
 import ./terms { Term }
 
-pub type Request = show | list
+pub type Request = propose(id: Name, terms: List<Term>) | show | list
 
 // Why a request was rejected. The caller gets "ERR" and the case's name, and never its own words.
 pub type Rejection =
-  | denied   // The first line isn't HELLO and a valid token.
-  | busy     // The server has no room for the caller right now.
-  | unknown  // There's no such command.
-  | bad      // An argument is missing or malformed.
-  | long     // The line is too long.
+  | denied    // The first line isn't HELLO and a valid token.
+  | busy      // The server has no room for the caller right now.
+  | unknown   // There's no such command.
+  | bad       // An argument is missing or malformed.
+  | unshared  // A term names something other than a handover that's shared with the caller.
+  | quota     // The caller's proposals would have too many terms.
+  | down      // The change may or may not have been saved.
+  | long      // The line is too long.
 
 // Returns the token of a connection's first line.
 pub fn parse_hello(line: [u8]) -> Str? {
@@ -20,16 +24,26 @@ pub fn parse_hello(line: [u8]) -> Str? {
 
 pub fn parse(line: [u8]) -> Request {
   text = line.utf8() else fail Rejection.unknown
-  match text.words().list() {
+  words = text.words().list()
+  match words {
+    ["PROPOSE", id, ..] => :propose(parse_id(id), parse_terms(words[2..].join(" ")))
     ["SHOW"] => :show
     ["LIST"] => :list
-    ["SHOW" | "LIST", ..] => fail Rejection.bad
+    ["PROPOSE" | "SHOW" | "LIST", ..] => fail Rejection.bad
     else => fail Rejection.unknown
   }
 }
 
-pub fn ok(lines: [Text]) -> Text {
-  var reply = "OK {lines.size}\n"
+fn parse_id(word: Str) -> Name { Name.of(word) else fail Rejection.bad }
+
+fn parse_terms(text: Str) -> List<Term> {
+  text.split(';').map(term => terms.parse(term.words().list()) else fail Rejection.bad)
+}
+
+pub fn ok(lines: [Text]) -> Text { with_lines("OK {lines.size}", lines) }
+
+fn with_lines(header: Str, lines: [Text]) -> Text {
+  var reply = "{header}\n"
   for line in lines { reply.add("{line}\n") }
   reply
 }
@@ -37,6 +51,15 @@ pub fn ok(lines: [Text]) -> Text {
 pub fn rejected(reason: Rejection) -> Text { "ERR {reason.name}\n" }
 
 pub fn offer(terms: [Term]) -> Text { ok(terms.map(term => term.format())) }
+
+pub fn refusal(conflict: Conflict) -> Text {
+  lines = conflict.steps.map(step => {
+    source = if step.proposal is some(id) { "yours {id}" } else { "ours" }
+    "{source} {step.term.format()}"
+  })
+
+  with_lines("IMPOSSIBLE {lines.size} {conflict.shortfall}", lines)
+}
 
 pub fn listing(proposals: [Proposal]) -> Text {
   ok(proposals.map(proposal => {

@@ -2,9 +2,13 @@
 // kept, so a proposal that's gone leaves no trace.
 import server/saved_state
 import server/store
+import ./depot { Depot }
 import ./names { Name }
 import ./negotiation { Proposal }
 import ./terms { Term }
+
+// The most terms that one neighbor's standing proposals may have between them.
+pub const max_terms = 5_000
 
 // The key is the neighbor and its id for the proposal.
 pub type State { proposals: store.Table<(Text, Name), List<Term>> = store.Table() }
@@ -25,4 +29,21 @@ pub fn State.standing(self) -> List<Proposal> {
 
 pub fn State.proposals_of(self, neighbor: Str) -> List<Proposal> {
   @standing().filter(proposal => proposal.neighbor == neighbor)
+}
+
+// The first two cases hold the proposal, and the others that it was judged with.
+pub type Verdict = accepted(List<Proposal>) | impossible(List<Proposal>) | not_shared | over_quota
+
+// An accepted proposal replaces the one that its neighbor had under that id, if any.
+pub fn State.propose(edit self, depot: Depot, proposal: Proposal) -> Verdict {
+  if proposal.demands(depot) is none { return :not_shared }
+
+  key = (proposal.neighbor, proposal.id)
+  proposals = @standing().filter(other => (other.neighbor, other.id) != key) + [proposal]
+  own = proposals.filter(other => other.neighbor == proposal.neighbor)
+  if own.sum(other => other.terms.size) > max_terms { return :over_quota }
+  if not negotiation.is_workable(depot, proposals) { return :impossible(proposals) }
+
+  @proposals.put(key, proposal.terms)
+  :accepted(proposals)
 }

@@ -1,13 +1,15 @@
-// Handles one connection: it signs a neighbor in, and then answers each line.
+// Handles one connection: it signs a neighbor in, and then answers each line. A change gets its
+// reply only once it's safely on disk, and a read sees only what's on disk.
 import cores
 import net
 import server/auth_throttle
 import server/config
 import server/listener
+import server/rules
 import ./depot { Depot }
 import ./negotiation { Proposal }
 import ./protocol { Rejection }
-import ./state { database }
+import ./state { database, State }
 
 const max_hello_size = 1_024
 const max_line_size = 1 << 20
@@ -56,8 +58,28 @@ fn sign_in(edit connection: listener.Connection, tokens: config.Tokens) -> Text 
 
 fn respond(depot: Depot, neighbor: Str, line: [u8]) -> Text {
   match protocol.parse(line) {
+    :propose(id, terms) => propose(depot, Proposal { neighbor, id, terms })
     :show => reply_with_offer(depot, database.state().standing(), neighbor)
     :list => protocol.listing(database.state().proposals_of(neighbor))
+  }
+}
+
+fn propose(depot: Depot, proposal: Proposal) -> Text {
+  match change(state => state.propose(depot, proposal)) {
+    :accepted(standing) => reply_with_offer(depot, standing, proposal.neighbor)
+    :impossible(proposals) => in_background(() => {
+      protocol.refusal(negotiation.conflict(depot, proposals, proposal.neighbor))
+    })
+    :not_shared => fail Rejection.unshared
+    :over_quota => fail Rejection.quota
+  }
+}
+
+// Changes take effect one after another, so two proposals can't both take the same freedom.
+fn change<T: Copy + Owned>(apply: pure fn(edit State) -> T uses nothing) -> T {
+  database.change(rules.no_caller(), (state, _) => apply(edit state)) catch e {
+    Log.line("can't save a change: {e}")
+    fail Rejection.down
   }
 }
 

@@ -93,6 +93,32 @@ test "a proposal replaces the one with its id, unless it's refused" {
   })
 }
 
+test "withdrawing gives back what that proposal took, and leaves the others" {
+  with_server(() => {
+    for neighbor in ["north", "east"] { sign_in(neighbor, neighbor) }
+    expect send("north", "PROPOSE fixed window t101 2027-03-01T09:10Z 2027-03-01T09:10Z")
+      .starts_with("OK 2\nwindow t101 2027-03-01T09:10Z 2027-03-01T09:10Z")
+
+    // This one narrows nothing for now, but it has to count once the first is gone.
+    expect send("north", morning).starts_with("OK 2")
+    expect send("north", "WITHDRAW fixed") == after_morning
+    expect send("north", "WITHDRAW morning") == open_to_north
+    expect send("north", "WITHDRAW morning") == "ERR missing"
+    expect send("east", "SHOW") == open_to_east
+  })
+}
+
+test "a neighbor can't withdraw or replace another's proposal" {
+  with_server(() => {
+    for neighbor in ["north", "east"] { sign_in(neighbor, neighbor) }
+    expect send("north", morning) == after_morning
+    expect send("east", "WITHDRAW morning") == "ERR missing"
+    expect send("east", "PROPOSE morning window t303 * *").starts_with("OK 1")
+    expect send("east", "WITHDRAW morning").starts_with("OK 1")
+    expect send("north", "LIST") == morning_listed
+  })
+}
+
 test "a crew's event or another neighbor's handover looks like one that doesn't exist" {
   with_server(() => {
     sign_in("north", "north")
@@ -164,6 +190,20 @@ test "whatever fails, a confirmed proposal is kept" {
     sign_in("reader", "north")
     shown = send("reader", "SHOW")
     expect shown == after_morning or (shown == open_to_north and reply != after_morning)
+  })
+}
+
+test "whatever fails, a confirmed withdrawal is kept" {
+  with_server(() => {
+    sign_in("writer", "north")
+    expect send("writer", morning) == after_morning
+    reply = simulate(() => send("writer", "WITHDRAW morning"))
+    power_loss()
+    start([])
+
+    sign_in("reader", "north")
+    shown = send("reader", "SHOW")
+    expect shown == open_to_north or (shown == after_morning and reply != open_to_north)
   })
 }
 

@@ -3,7 +3,7 @@ import ./names { Name }
 import ./negotiation { Conflict, Proposal }
 import ./terms { Term }
 
-pub type Request = propose(id: Name, terms: List<Term>) | show | list
+pub type Request = propose(id: Name, terms: List<Term>) | withdraw(id: Name) | show | list
 
 // Why a request was rejected. The caller gets "ERR" and the case's name, and never its own words.
 pub type Rejection =
@@ -12,6 +12,7 @@ pub type Rejection =
   | unknown   // There's no such command.
   | bad       // An argument is missing or malformed.
   | unshared  // A term names something other than a handover that's shared with the caller.
+  | missing   // The caller has no proposal with that id.
   | quota     // The caller's proposals would have too many terms.
   | down      // The change may or may not have been saved.
   | long      // The line is too long.
@@ -27,9 +28,10 @@ pub fn parse(line: [u8]) -> Request {
   words = text.words().list()
   match words {
     ["PROPOSE", id, ..] => :propose(parse_id(id), parse_terms(words[2..].join(" ")))
+    ["WITHDRAW", id] => :withdraw(parse_id(id))
     ["SHOW"] => :show
     ["LIST"] => :list
-    ["PROPOSE" | "SHOW" | "LIST", ..] => fail Rejection.bad
+    ["PROPOSE" | "WITHDRAW" | "SHOW" | "LIST", ..] => fail Rejection.bad
     else => fail Rejection.unknown
   }
 }

@@ -47,3 +47,10 @@ pub fn State.propose(edit self, depot: Depot, proposal: Proposal) -> Verdict {
   @proposals.put(key, proposal.terms)
   :accepted(proposals)
 }
+
+// Returns the proposals that still stand, or none if the neighbor has none with that id.
+pub fn State.withdraw(edit self, neighbor: Str, id: Name) -> List<Proposal>? {
+  if not @proposals.has((neighbor, id)) { return none }
+  @proposals.remove((neighbor, id))
+  @standing()
+}

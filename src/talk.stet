@@ -59,6 +59,10 @@ fn sign_in(edit connection: listener.Connection, tokens: config.Tokens) -> Text 
 fn respond(depot: Depot, neighbor: Str, line: [u8]) -> Text {
   match protocol.parse(line) {
     :propose(id, terms) => propose(depot, Proposal { neighbor, id, terms })
+    :withdraw(id) => {
+      standing = change(state => state.withdraw(neighbor, id)) else fail Rejection.missing
+      reply_with_offer(depot, standing, neighbor)
+    }
     :show => reply_with_offer(depot, database.state().standing(), neighbor)
     :list => protocol.listing(database.state().proposals_of(neighbor))
   }

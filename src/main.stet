@@ -1,4 +1,4 @@
-// negotiator --depot FILE --listen HOST:PORT [--data DIR]
+// negotiator --depot FILE --listen HOST:PORT [--data DIR] [--drop-misfits]
 //
 // A crew depot's peer, which narrows shared handover times with its neighbors. TOKENS holds their
 // names and tokens. README.md has the protocol.
@@ -9,9 +9,11 @@ import system
 import tasks
 import server/config
 import server/listener
+import server/rules
 import server/saved_state
 import ./depot { Depot }
 import ./depot_file
+import ./negotiation
 import ./state { database }
 import ./talk
 
@@ -19,10 +21,31 @@ data Options is cli.Cli {
   depot: cli.File,      // the depot's own limits
   listen: net.Address,  // where neighbors connect
   data: cli.File?,      // the folder that holds the proposals (data by default)
+  drop_misfits: Bool,   // drop the saved proposals that no longer fit the depot's limits
 }
 
 fn load_depot(file: cli.File) -> Depot {
   depot_file.parse(io.read_text(file.path())) catch e { fail config.invalid("--depot", "{e}") }
+}
+
+// The depot's file may have changed since the saved proposals were accepted. They're promises, so
+// only the operator can decide to break one.
+fn check_saved_proposals(depot: Depot, may_drop: Bool) {
+  misfits = negotiation.misfits(depot, database.state().standing())
+  if misfits.is_empty() { return }
+  for misfit in misfits {
+    Log.line("proposal {misfit.id} from {misfit.neighbor} no longer fits")
+  }
+
+  if not may_drop {
+    fail config.invalid(
+      "--depot",
+      "change its limits to fit those proposals, or pass --drop-misfits",
+    )
+  }
+
+  database.change(rules.no_caller(), (state, _) => state.drop(misfits))
+  Log.line("dropped {misfits.size} of the saved proposals")
 }
 
 fn serve(address: net.Address, tokens: config.Tokens, depot: Depot) {
@@ -52,6 +75,7 @@ fn main() {
 
   data: Path = options.data?.path() else "data"
   with saved_state.Store = database.open_in(data, saved_state.Options {}) {
+    check_saved_proposals(depot, options.drop_misfits)
     database.upkeep().run(() => serve(options.listen, tokens, depot))
   }
 }

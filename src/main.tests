@@ -219,6 +219,35 @@ test "the server doesn't start with limits that can't hold" {
   })
 }
 
+test "a proposal that new limits rule out is only dropped if the operator says so" {
+  with_server(() => {
+    for neighbor in ["north", "east"] { sign_in(neighbor, neighbor) }
+    expect send("north", morning) == after_morning
+    expect send("east", "PROPOSE late window t303 2027-03-01T14:00Z *").starts_with("OK 1")
+    send_sigterm()
+
+    write_file("central.depot", "{central}window ana.on * 2027-03-01T07:00Z\n")
+    result = run_command("--depot central.depot --listen 127.0.0.1:8090")
+    expect result.exit_code == 2 and result.stderr.contains("proposal morning from north no longer")
+
+    start(["--depot", "central.depot", "--listen", "127.0.0.1:8090", "--drop-misfits"])
+    for neighbor in ["north", "east"] { sign_in("new {neighbor}", neighbor) }
+    expect send("new north", "LIST") == "OK 0"
+    expect send("new east", "LIST") == "OK 1\nlate window t303 2027-03-01T14:00Z *"
+  })
+}
+
+test "a proposal follows its handover's name when the file's lines are moved" {
+  with_server(() => {
+    sign_in("before", "north")
+    expect send("before", morning) == after_morning
+    write_file("central.depot", central.replace("handover t101", "event first\nhandover t101"))
+    start([])
+    sign_in("after", "north")
+    expect send("after", "SHOW") == after_morning
+  })
+}
+
 // ## Connections
 
 test "a neighbor signs in, and has no proposals at first" {

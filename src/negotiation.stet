@@ -26,7 +26,32 @@ fn combine(depot: Depot, proposals: [Proposal]) -> Network {
 }
 
 pub fn is_workable(depot: Depot, proposals: [Proposal]) -> Bool {
-  combine(depot, proposals).solve() is :workable(_)
+  proposals.all(proposal => proposal.demands(depot) is not none)
+    and combine(depot, proposals).solve() is :workable(_)
+}
+
+// After the depot's limits have changed, returns each proposal that doesn't fit with them and the
+// earlier proposals that do.
+pub fn misfits(depot: Depot, proposals: [Proposal]) -> List<Proposal> {
+  var kept = List<Proposal>()
+  keep_those_that_fit(depot, proposals, edit kept)
+}
+
+// Returns the rest. Trying them in halves takes few searches when most of them fit.
+fn keep_those_that_fit(
+  depot: Depot,
+  candidates: [Proposal],
+  edit kept: List<Proposal>,
+) -> List<Proposal> {
+  if is_workable(depot, kept + candidates) {
+    kept.extend(candidates)
+    return []
+  }
+
+  if candidates.size <= 1 { return candidates }
+  half = candidates.size / 2
+  first = keep_those_that_fit(depot, candidates[..half], edit kept)
+  first + keep_those_that_fit(depot, candidates[half..], edit kept)
 }
 
 fn outline_of(depot: Depot, standing: [Proposal], handovers: Handovers) -> Outline {

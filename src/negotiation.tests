@@ -80,3 +80,15 @@ test "the most extreme times and gaps are explained" {
   expect conflict_for("north", [proposal("north", "p", "gap t101 t202 9999999999 *")])
     == ["9999999609", "p gap t101 t202 9999999999 *", "ours gap t101 t202 * 390"]
 }
+
+test "only the proposals that don't fit are misfits" {
+  proposals = [
+    proposal("east", "early", "window t303 * 2027-03-01T14:00Z"),
+    proposal("east", "gone", "window t404 * *"),
+    proposal("north", "late", "window t101 2027-03-01T09:00Z *"),
+    proposal("north", "quick", "gap t101 t202 * 300"),
+    proposal("west", "unshared", "window t101 * *"),
+  ]
+  found = misfits(depot_file.parse(central), proposals)
+  expect found.map(misfit => misfit.id) == ["gone", "late", "unshared"]
+}

@@ -54,3 +54,7 @@ pub fn State.withdraw(edit self, neighbor: Str, id: Name) -> List<Proposal>? {
   @proposals.remove((neighbor, id))
   @standing()
 }
+
+pub fn State.drop(edit self, proposals: [Proposal]) {
+  for proposal in proposals { @proposals.remove((proposal.neighbor, proposal.id)) }
+}

@@ -1,4 +1,4 @@
-// negotiator --depot FILE --listen HOST:PORT [--data DIR] [--drop-misfits]
+// negotiator --depot FILE --listen HOST:PORT [--data DIR] [--drop-misfits] [--cert FILE --key FILE]
 //
 // A crew depot's peer, which narrows shared handover times with its neighbors. TOKENS holds their
 // names and tokens. README.md has the protocol.
@@ -7,6 +7,7 @@ import io
 import net
 import system
 import tasks
+import tls
 import server/config
 import server/listener
 import server/rules
@@ -22,10 +23,20 @@ data Options is cli.Cli {
   listen: net.Address,  // where neighbors connect
   data: cli.File?,      // the folder that holds the proposals (data by default)
   drop_misfits: Bool,   // drop the saved proposals that no longer fit the depot's limits
+  cert: cli.File?,      // a certificate and its chain, to serve over TLS
+  key: cli.File?,       // that certificate's private key
 }
 
 fn load_depot(file: cli.File) -> Depot {
   depot_file.parse(io.read_text(file.path())) catch e { fail config.invalid("--depot", "{e}") }
+}
+
+fn load_identity(options: Options) -> tls.Identity? {
+  match (options.cert, options.key) {
+    (some(cert), some(key)) => config.load_identity(cert.path(), key.path())
+    (none, none) => none
+    else => fail config.invalid("--cert", "give both it and --key, or neither")
+  }
 }
 
 // The depot's file may have changed since the saved proposals were accepted. They're promises, so
@@ -48,13 +59,19 @@ fn check_saved_proposals(depot: Depot, may_drop: Bool) {
   Log.line("dropped {misfits.size} of the saved proposals")
 }
 
-fn serve(address: net.Address, tokens: config.Tokens, depot: Depot) {
+fn serve(address: net.Address, identity: tls.Identity?, tokens: config.Tokens, depot: Depot) {
   has_listened = listener.serve(
     address.host,
     address.port,
     talk.options,
     port => Console.line("listening on {address.line_with_port(port)}"),
-    connection => talk.handle_connection(edit connection, tokens, depot),
+    connection => {
+      if identity is some(ours) {
+        connection.start_tls(socket => Tls.accept(socket, ours, [], none) is :secured)
+      }
+
+      talk.handle_connection(edit connection, tokens, depot)
+    },
     talk.send_goodbye,
   )
   if not has_listened { tasks.quit(1) }
@@ -65,6 +82,7 @@ fn serve(address: net.Address, tokens: config.Tokens, depot: Depot) {
 fn main() {
   system.private_file_modes()
   options = cli.read<Options>("negotiator")
+  identity = load_identity(options)
   tokens = config.tokens_from_env("TOKENS")
   depot = load_depot(options.depot)
   for neighbor, _ in depot.handovers {
@@ -76,6 +94,6 @@ fn main() {
   data: Path = options.data?.path() else "data"
   with saved_state.Store = database.open_in(data, saved_state.Options {}) {
     check_saved_proposals(depot, options.drop_misfits)
-    database.upkeep().run(() => serve(options.listen, tokens, depot))
+    database.upkeep().run(() => serve(options.listen, identity, tokens, depot))
   }
 }

@@ -278,6 +278,15 @@ test "a stranger can't send a long line" {
   with_server(() => { expect send("stranger", "x".repeat(2_000)) == "ERR long" })
 }
 
+test "the server doesn't fall back to plain text when it has only half of its TLS settings" {
+  with_server(() => {
+    send_sigterm()
+    result =
+      run_command("--depot central.depot --listen 127.0.0.1:8090 {each("--cert", "--key")} x")
+    expect result.exit_code == 2 and result.stderr.contains("give both")
+  })
+}
+
 test "a shutdown doesn't wait for an idle neighbor" {
   with_server(() => {
     sign_in("north", "north")

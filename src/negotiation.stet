@@ -43,6 +43,8 @@ fn keep_those_that_fit(
   candidates: [Proposal],
   edit kept: List<Proposal>,
 ) -> List<Proposal> {
+  decreases candidates.size
+
   if is_workable(depot, kept + candidates) {
     kept.extend(candidates)
     return []

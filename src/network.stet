@@ -1,5 +1,7 @@
 // Demands on the times of numbered events, and the search for a schedule that meets them all. This
 // is a simple temporal network. It knows no names, so nothing that it works out can hold one.
+part proofs/network
+
 import ./minutes { Minutes }
 
 pub type Event = Size
@@ -20,6 +22,10 @@ pub type Network {
   pub readonly demands: List<Demand>,
 }
   claim @size > epoch and every demand in @demands { demand.from < @size and demand.to < @size }
+  claim every event in 1..@size {
+    @demands.has(Demand { from: epoch, to: event, min: @period.first })
+      and @demands.has(Demand { from: event, to: epoch, min: -@period.last })
+  }
 
 pub spec fn meets(times: [Int], demand: Demand) -> Bool {
   demand.from < times.size
@@ -32,8 +38,17 @@ pub spec fn Network.allows(self, times: [Int]) -> Bool {
   times.size == @size and every demand in @demands { meets(times, demand) }
 }
 
+// Any times at all, for claims about every schedule.
+pub spec data Schedule { times: List<Int> }
+
+pub spec fn Network.is_possible(self) -> Bool {
+  any schedule: Schedule { @allows(schedule.times) }
+}
+
 // Returns a network that has `epoch` and `event_count` other events, anywhere in the period.
 pub fn Network.new(event_count: Size, period: Period) -> Network {
+  claim result.size == event_count + 1 and result.period == period
+
   var demands = List<Demand>()
   for event in 1..event_count + 1 {
     demands.push(Demand { from: epoch, to: event, min: period.first })
@@ -54,7 +69,7 @@ pub fn Period.latest(self, event: Event) -> Minutes {
 
 pub fn Network.add(edit self, demands: [Demand]) {
   require every demand in demands { demand.from < @size and demand.to < @size }
-  claim @demands == old @demands + demands
+  claim @demands == old @demands + demands and @size == old @size
 
   @demands.extend(demands)
 }
@@ -65,11 +80,20 @@ pub type Outcome = workable(times: List<Int>) | impossible(chain: List<Demand>)
 
 // Finds a schedule by the Bellman-Ford method, which delays events until every demand is met.
 pub fn Network.solve(self) -> Outcome {
+  // A schedule is found exactly when there is one.
+  claim (result is :workable(_)) == @is_possible()
+  claim if result is :workable(times) { @allows(times) }
+  claim if result is :impossible(chain) { @is_impossible_loop(chain) }
+
   var times = List.filled(@size, 0)
   var causes = List<Demand?>.filled(@size, none)  // the demand that last delayed each event
   loop {
     var last_delayed: Event? = none
-    for demand in @demands {
+    for at, demand in @demands {
+      invariant if last_delayed is none {
+        every done in @demands[..at] { meets(times, done) }
+      }
+
       earliest = times[demand.from] + demand.min
       if times[demand.to] < earliest {
         times[demand.to] = earliest
@@ -79,9 +103,14 @@ pub fn Network.solve(self) -> Outcome {
     }
 
     // A delay in the nth pass has a chain of at least n causes, so there are at most `size` passes.
-    event = last_delayed else return :workable(times)
+    event = last_delayed else {
+      prove @allows(Schedule { times }.times)
+      return :workable(times)
+    }
+
     chain = find_loop(causes, event) else continue
     if not @is_impossible_loop(chain) { panic("a loop of causes is always impossible") }
+    proof loop_rules_out_every_schedule(self, chain)
     return :impossible(chain)
   }
 }

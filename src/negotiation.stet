@@ -1,17 +1,55 @@
 // What the depot's limits and some proposals add up to, and what a neighbor is told about that.
 import ./depot { Depot, Handovers }
 import ./names { Name }
-import ./network { Demand, Event, Network, epoch }
+import ./network { Demand, Event, Network, Schedule, epoch, meets }
 import ./outline { Gap, Outline }
 import ./terms { Range, Term }
 
 pub data Proposal { neighbor: Text, id: Name, terms: List<Term> }
 
+pub spec fn Proposal.is_shared(self, depot: Depot) -> Bool {
+  every term in @terms { term.only_names(depot.shared_with(@neighbor)) }
+}
+
+pub spec fn Proposal.holds(self, depot: Depot, times: [Int]) -> Bool {
+  every term in @terms { term.holds(depot.shared_with(@neighbor), times) }
+}
+
+// Whether these times meet the depot's limits, and every term of every proposal.
+pub spec fn honors(depot: Depot, proposals: [Proposal], times: [Int]) -> Bool {
+  depot.limits.allows(times) and every proposal in proposals { proposal.holds(depot, times) }
+}
+
+pub spec fn can_honor(depot: Depot, proposals: [Proposal]) -> Bool {
+  any schedule: Schedule { honors(depot, proposals, schedule.times) }
+}
+
+pub proof fn fewer_can_be_honored(depot: Depot, proposals: [Proposal], fewer: [Proposal]) {
+  require can_honor(depot, proposals) and every proposal in fewer { proposals.has(proposal) }
+  claim can_honor(depot, fewer)
+}
+
 // Returns none if it names anything but the handovers that are shared with its neighbor.
 pub fn Proposal.demands(self, depot: Depot) -> List<Demand>? {
+  claim (result is not none) == @is_shared(depot)
+  claim if result is some(found) {
+    every schedule: Schedule {
+      @holds(depot, schedule.times) == every demand in found { meets(schedule.times, demand) }
+    }
+  }
+
   handovers = depot.shared_with(@neighbor)
   var demands = List<Demand>()
-  for term in @terms { demands.append(try term.demands(handovers)) }
+  for at, term in @terms {
+    invariant every done in @terms[..at] { done.only_names(handovers) }
+    invariant every schedule: Schedule {
+      (every done in @terms[..at] { done.holds(handovers, schedule.times) })
+        == every demand in demands { meets(schedule.times, demand) }
+    }
+
+    demands.append(try term.demands(handovers))
+  }
+
   demands
 }
 
@@ -20,12 +58,25 @@ fn Proposal.checked_demands(self, depot: Depot) -> List<Demand> {
 }
 
 fn combine(depot: Depot, proposals: [Proposal]) -> Network {
+  claim every schedule: Schedule {
+    result.allows(schedule.times) == honors(depot, proposals, schedule.times)
+  }
+
   var combined = copy depot.limits
-  for proposal in proposals { combined.add(proposal.checked_demands(depot)) }
+  for at, proposal in proposals {
+    invariant every schedule: Schedule {
+      combined.allows(schedule.times) == honors(depot, proposals[..at], schedule.times)
+    }
+
+    combined.add(proposal.checked_demands(depot))
+  }
+
   combined
 }
 
 pub fn is_workable(depot: Depot, proposals: [Proposal]) -> Bool {
+  claim result == can_honor(depot, proposals)
+
   proposals.all(proposal => proposal.demands(depot) is not none)
     and combine(depot, proposals).solve() is :workable(_)
 }
@@ -61,8 +112,29 @@ fn outline_of(depot: Depot, standing: [Proposal], handovers: Handovers) -> Outli
     else panic("the standing proposals are always workable")
 }
 
+// Whether a term has both of its ends, and allows just the minutes that are workable.
+spec fn is_exact(term: Term, handovers: Handovers, network: Network) -> Bool {
+  match term {
+    :window(name, Range { min: some(min), max: some(max) }) =>
+      handovers.get(name) is some(event) and outline.is_exact(network, epoch, event, min, max)
+    :gap(first, second, Range { min: some(min), max: some(max) }) => handovers.get(first)
+        is some(from)
+      and handovers.get(second) is some(to)
+      and outline.is_exact(network, from, to, min, max)
+    else => false
+  }
+}
+
 // Returns the tightest windows and gaps of the neighbor's handovers.
 pub fn offer(depot: Depot, standing: [Proposal], neighbor: Str) -> List<Term> {
+  claim result.size >= depot.shared_with(neighbor).size
+  claim every term in result {
+    is_exact(term, depot.shared_with(neighbor), combine(depot, standing))
+  }
+
+  // It names no crew member, and no other neighbor's handover.
+  claim every term in result { term.only_names(depot.shared_with(neighbor)) }
+
   handovers = depot.shared_with(neighbor)
   open = outline_of(depot, standing, handovers)
   names = names_by_event(handovers)
@@ -77,10 +149,19 @@ pub data Step { proposal: Name?, term: Term }
 // The steps ask for `shortfall` more minutes than they leave.
 pub data Conflict { steps: List<Step>, shortfall: Int }
 
+// Whether a step names none of the proposals, or else one of this neighbor's.
+spec fn is_own(source: Name?, proposals: [Proposal], neighbor: Str) -> Bool {
+  source is none
+    or any proposal in proposals { proposal.neighbor == neighbor and source == proposal.id }
+}
+
 // Explains to a neighbor why its latest proposal made these unworkable. The loop that was found in
 // the whole network may pass through crews' events and other neighbors' proposals. So this finds
 // another, between the neighbor's own demands and what it would be offered if it had made none.
 pub fn conflict(depot: Depot, proposals: [Proposal], neighbor: Str) -> Conflict {
+  claim every step in result.steps { step.term.only_names(depot.shared_with(neighbor)) }
+  claim every step in result.steps { is_own(step.proposal, proposals, neighbor) }
+
   handovers = depot.shared_with(neighbor)
   own = proposals.filter(proposal => proposal.neighbor == neighbor)
   open = outline_of(depot, proposals.filter(proposal => proposal.neighbor != neighbor), handovers)
@@ -92,9 +173,13 @@ pub fn conflict(depot: Depot, proposals: [Proposal], neighbor: Str) -> Conflict 
   var sources = Map<Demand, Name?>()
   for demand in visible.demands { sources[demand] = none }
   for proposal in own {
+    invariant every _, source in sources { is_own(source, proposals, neighbor) }
+
     demands = proposal.checked_demands(depot)
     visible.add(demands)
     for demand in demands {
+      invariant every _, source in sources { is_own(source, proposals, neighbor) }
+
       if not sources.has(demand) { sources[demand] = proposal.id }
     }
   }
@@ -119,6 +204,8 @@ fn term_for_demand(names: Map<Event, Text>, demand: Demand) -> Term {
 }
 
 fn names_by_event(handovers: Handovers) -> Map<Event, Text> {
+  claim every event, name in result { handovers.get(name) == event }
+
   var names = Map<Event, Text>()
   for name, event in handovers { names[event] = name }
   names

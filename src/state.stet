@@ -22,8 +22,14 @@ pub State is saved_state.Stored {
   fn rules(_before: State, _after: State, edit _tx: saved_state.Tx) {}
 }
 
+pub spec fn State.stands(self, proposal: Proposal) -> Bool {
+  @proposals.get((proposal.neighbor, proposal.id)) is some(terms) and terms == proposal.terms
+}
+
 // Returns them in the order of their neighbors, and then of their ids.
 pub fn State.standing(self) -> List<Proposal> {
+  claim every proposal: Proposal { result.has(proposal) == @stands(proposal) }
+
   @proposals.all().to_list().map(((key, terms)) => Proposal { neighbor: key.0, id: key.1, terms })
 }
 
@@ -36,6 +42,32 @@ pub type Verdict = accepted(List<Proposal>) | impossible(List<Proposal>) | not_s
 
 // An accepted proposal replaces the one that its neighbor had under that id, if any.
 pub fn State.propose(edit self, depot: Depot, proposal: Proposal) -> Verdict {
+  // A refusal changes nothing.
+  claim result is :accepted(_) or identical(self, old self)
+
+  // The schedule stays possible, and nothing that's possible is refused as impossible.
+  claim if result is :accepted(_) {
+    @stands(proposal) and negotiation.can_honor(depot, @standing())
+  }
+
+  claim if result is :impossible(judged) { not negotiation.can_honor(depot, judged) }
+  claim if result is :accepted(judged) | :impossible(judged) {
+    every other: Proposal {
+      judged.has(other)
+        == (other == proposal
+          or ((old self).stands(other)
+            and (other.neighbor, other.id) != (proposal.neighbor, proposal.id)))
+    }
+  }
+
+  claim (result is :not_shared) == not proposal.is_shared(depot)
+
+  // Nobody else's proposal is touched, and nor are this neighbor's others.
+  claim every other: (Text, Name) {
+    other == (proposal.neighbor, proposal.id)
+      or @proposals.get(other) == (old @proposals).get(other)
+  }
+
   if proposal.demands(depot) is none { return :not_shared }
 
   key = (proposal.neighbor, proposal.id)
@@ -45,11 +77,19 @@ pub fn State.propose(edit self, depot: Depot, proposal: Proposal) -> Verdict {
   if not negotiation.is_workable(depot, proposals) { return :impossible(proposals) }
 
   @proposals.put(key, proposal.terms)
+  proof negotiation.fewer_can_be_honored(depot, proposals, @standing())
   :accepted(proposals)
 }
 
 // Returns the proposals that still stand, or none if the neighbor has none with that id.
 pub fn State.withdraw(edit self, neighbor: Str, id: Name) -> List<Proposal>? {
+  claim (result is not none) == (old @proposals).has((neighbor, id))
+  claim not @proposals.has((neighbor, id))
+  claim if result is some(left) { left == @standing() }
+  claim every other: (Text, Name) {
+    (other.0 == neighbor and other.1 == id) or @proposals.get(other) == (old @proposals).get(other)
+  }
+
   if not @proposals.has((neighbor, id)) { return none }
   @proposals.remove((neighbor, id))
   @standing()

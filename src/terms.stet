@@ -5,7 +5,7 @@
 //
 // A gap is the time of TO minus the time of FROM. Both ends are included, and `*` leaves one open.
 import ./minutes { Minutes }
-import ./network { Demand, Event, epoch }
+import ./network { Demand, Event, Schedule, epoch, meets }
 
 pub data Range { min: Minutes?, max: Minutes? }
 
@@ -37,8 +37,38 @@ fn Range.format(self, format_end: fn(Minutes) -> Text) -> Text {
   "{@min.map(format_end) else "*"} {@max.map(format_end) else "*"}"
 }
 
+pub spec fn Term.only_names(self, events: Map<Text, Event>) -> Bool {
+  match self {
+    :window(event, _) => events.has(event)
+    :gap(from, to, _) => events.has(from) and events.has(to)
+  }
+}
+
+// What a term means.
+pub spec fn Term.holds(self, events: Map<Text, Event>, times: [Int]) -> Bool {
+  match self {
+    :window(name, range) => events.get(name) is some(event) and range.holds(epoch, event, times)
+    :gap(first, second, range) => events.get(first) is some(from)
+      and events.get(second) is some(to)
+      and range.holds(from, to, times)
+  }
+}
+
+pub spec fn Range.holds(self, from: Event, to: Event, times: [Int]) -> Bool {
+  is_timed = from < times.size and to < times.size
+  (if @min is some(least) { is_timed and times[to] - times[from] >= least } else { true })
+    and (if @max is some(most) { is_timed and times[to] - times[from] <= most } else { true })
+}
+
 // Returns none if the term names an event that isn't one of these.
 pub fn Term.demands(self, events: Map<Text, Event>) -> List<Demand>? {
+  claim (result is not none) == @only_names(events)
+  claim if result is some(demands) {
+    every schedule: Schedule {
+      @holds(events, schedule.times) == every demand in demands { meets(schedule.times, demand) }
+    }
+  }
+
   match self {
     :window(event, range) => range.demands(epoch, try events.get(event))
     :gap(from, to, range) => range.demands(try events.get(from), try events.get(to))

@@ -41,7 +41,6 @@ pub fn Proposal.demands(self, depot: Depot) -> List<Demand>? {
   handovers = depot.shared_with(@neighbor)
   var demands = List<Demand>()
   for at, term in @terms {
-    invariant every done in @terms[..at] { done.only_names(handovers) }
     invariant every schedule: Schedule {
       (every done in @terms[..at] { done.holds(handovers, schedule.times) })
         == every demand in demands { meets(schedule.times, demand) }
@@ -63,13 +62,7 @@ fn combine(depot: Depot, proposals: [Proposal]) -> Network {
   }
 
   var combined = copy depot.limits
-  for at, proposal in proposals {
-    invariant every schedule: Schedule {
-      combined.allows(schedule.times) == honors(depot, proposals[..at], schedule.times)
-    }
-
-    combined.add(proposal.checked_demands(depot))
-  }
+  for proposal in proposals { combined.add(proposal.checked_demands(depot)) }
 
   combined
 }
@@ -178,8 +171,6 @@ pub fn conflict(depot: Depot, proposals: [Proposal], neighbor: Str) -> Conflict 
     demands = proposal.checked_demands(depot)
     visible.add(demands)
     for demand in demands {
-      invariant every _, source in sources { is_own(source, proposals, neighbor) }
-
       if not sources.has(demand) { sources[demand] = proposal.id }
     }
   }

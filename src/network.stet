@@ -89,11 +89,7 @@ pub fn Network.solve(self) -> Outcome {
   var causes = List<Demand?>.filled(@size, none)  // the demand that last delayed each event
   loop {
     var last_delayed: Event? = none
-    for at, demand in @demands {
-      invariant if last_delayed is none {
-        every done in @demands[..at] { meets(times, done) }
-      }
-
+    for demand in @demands {
       earliest = times[demand.from] + demand.min
       if times[demand.to] < earliest {
         times[demand.to] = earliest

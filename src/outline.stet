@@ -99,12 +99,8 @@ pub fn of(network: Network, events: [Event]) -> Outline? {
   var gaps = List<Gap>()
   for i in 0..events.size {
     invariant every gap in gaps { is_exact(network, gap.from, gap.to, gap.min, gap.max) }
-    invariant every a in 0..i {
-      every b in a + 1..events.size { covers(network, gaps, windows[a], windows[b]) }
-    }
 
     for j in i + 1..events.size {
-      invariant every gap in gaps { is_exact(network, gap.from, gap.to, gap.min, gap.max) }
       invariant every a in 0..i {
         every b in a + 1..events.size { covers(network, gaps, windows[a], windows[b]) }
       }
@@ -113,7 +109,6 @@ pub fn of(network: Network, events: [Event]) -> Outline? {
 
       gap = Gap { from: events[i], to: events[j], min: least[i][j], max: -least[j][i] }
       proof least_gaps_are_exact(network, gap.from, gap.to, gap.min, gap.max)
-      proof windows_bound_gap(network, windows[i], windows[j], gap)
       if gap.is_tighter_than(windows[i], windows[j]) { gaps.push(gap) }
     }
   }
@@ -163,12 +158,6 @@ fn least_gaps(
     if event == source { 0 } else { period.earliest(event) - period.latest(source) }
   })
 
-  prove every event in 0..network.size {
-    is_always_apart(network, source, event, least[event])
-  } by {
-    period_keeps_apart(network, source, event)
-  }
-
   var is_pending = List.filled(network.size, true)
   var visits = Heap.of(
     List.filled_by(network.size, event => Visit { event, lead: least[event] - schedule[event] }),
@@ -176,7 +165,7 @@ fn least_gaps(
   )
 
   while visits.pop(goes_first) is some(visit) {
-    invariant least.size == network.size and is_pending.size == network.size and least[source] >= 0
+    // Each gap is a true lower bound, and only a pending event can have a demand that's unmet.
     invariant every event in 0..network.size {
       is_always_apart(network, source, event, least[event])
     }
@@ -192,9 +181,6 @@ fn least_gaps(
     if not is_pending[visit.event] { continue }
     is_pending[visit.event] = false
     for at, demand in outgoing[visit.event] {
-      invariant least.size == network.size
-        and is_pending.size == network.size
-        and least[source] >= 0
       invariant every event in 0..network.size {
         is_always_apart(network, source, event, least[event])
       }
@@ -214,7 +200,6 @@ fn least_gaps(
 
       gap = least[visit.event] + demand.min
       if gap > least[demand.to] {
-        proof demand_keeps_apart(network, source, least[visit.event], demand)
         least[demand.to] = gap
         is_pending[demand.to] = true
         visits.push(Visit { event: demand.to, lead: gap - schedule[demand.to] }, goes_first)

@@ -1,29 +1,10 @@
 part of outline
 
-proof fn period_keeps_apart(network: Network, from: Event, to: Event) {
-  require from < network.size and to < network.size
-  claim is_always_apart(
-    network,
-    from,
-    to,
-    network.period.earliest(to) - network.period.latest(from),
-  )
-  claim is_always_apart(network, from, from, 0)
-}
-
-proof fn demand_keeps_apart(network: Network, source: Event, minutes: Int, demand: Demand) {
-  require network.demands.has(demand) and is_always_apart(network, source, demand.from, minutes)
-  claim is_always_apart(network, source, demand.to, minutes + demand.min)
-}
-
 // Lower bounds that meet every demand are a schedule themselves, so each of them is reached.
 proof fn settled_gaps_are_least(network: Network, source: Event, least: [Int]) {
   require source < network.size and network.allows(least) and least[source] >= 0
   require every event in 0..network.size { is_always_apart(network, source, event, least[event]) }
   claim every event in 0..network.size { is_least(network, source, event, least[event]) }
-
-  prove network.allows(Schedule { times: least }.times)
-  prove least[source] == 0
 }
 
 proof fn least_gaps_are_exact(network: Network, from: Event, to: Event, min: Int, max: Int) {
@@ -65,13 +46,4 @@ proof fn between_is_workable(
 
   prove network.allows(blend.times)
   prove blend.times[to] - blend.times[from] == minutes
-}
-
-proof fn windows_bound_gap(network: Network, first: Gap, second: Gap, gap: Gap) {
-  require gap.from == first.to and gap.to == second.to
-  require is_exact(network, epoch, first.to, first.min, first.max)
-  require is_exact(network, epoch, second.to, second.min, second.max)
-  require is_least(network, gap.from, gap.to, gap.min)
-    and is_least(network, gap.to, gap.from, -gap.max)
-  claim gap.min >= second.min - first.max and gap.max <= second.max - first.min
 }

@@ -274,6 +274,19 @@ test "a line that isn't a command closes the connection, and the lines after it 
   })
 }
 
+test "a neighbor's slow request holds up only its own other requests" {
+  with_server(() => {
+    for connection in ["first", "second"] { sign_in(connection, "north") }
+    sign_in("east", "east")
+    set_disk_fault(:slow(15s))
+    expect write_bytes("first", "{morning}\n", 1s).bytes() == ""
+    expect write_bytes("east", "SHOW\n", 1s).bytes() == "{open_to_east}\n"
+    expect write_bytes("second", "SHOW\n", 11s).bytes() == "ERR busy\n"
+    set_disk_fault(:ok)
+    expect write_bytes("first", "", 30s).bytes() == "{after_morning}\n"
+  })
+}
+
 test "a stranger can't send a long line" {
   with_server(() => { expect send("stranger", "x".repeat(2_000)) == "ERR long" })
 }

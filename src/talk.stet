@@ -6,6 +6,7 @@ import server/auth_throttle
 import server/config
 import server/listener
 import server/rules
+import server/slots
 import ./depot { Depot }
 import ./negotiation { Proposal }
 import ./protocol { Rejection }
@@ -13,6 +14,7 @@ import ./state { database, State }
 
 const max_hello_size = 1_024
 const max_line_size = 1 << 20
+const max_wait_for_turn = 10s
 
 pub const options: listener.Options = listener.Options {
   idle_timeout: 5m,
@@ -34,7 +36,7 @@ pub fn handle_connection(
   loop {
     connection.mark_idle()  // A shutdown doesn't wait for a connection that is between requests.
     line = connection.read_line(max_line_size)
-    reply = respond(depot, neighbor, line) catch Rejection(reason) {
+    reply = respond_in_turn(depot, neighbor, line) catch Rejection(reason) {
       // The caller may be speaking another protocol, so its later lines mustn't run as commands.
       if reason is :unknown { return connection.send(protocol.rejected(reason)) }
       protocol.rejected(reason)
@@ -54,6 +56,13 @@ fn sign_in(edit connection: listener.Connection, tokens: config.Tokens) -> Text 
     :invalid => fail Rejection.denied
     :try_later => fail Rejection.busy
   }
+}
+
+// A neighbor has one request in progress at a time, so that it can't crowd the others out by
+// opening many connections.
+fn respond_in_turn(depot: Depot, neighbor: Str, line: [u8]) -> Text {
+  slots.run_when_free(neighbor, () => 1, max_wait_for_turn, () => respond(depot, neighbor, line))
+    else fail Rejection.busy
 }
 
 fn respond(depot: Depot, neighbor: Str, line: [u8]) -> Text {

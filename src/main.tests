@@ -180,6 +180,16 @@ test "a proposal that can't be saved doesn't narrow anything" {
   })
 }
 
+test "a proposal isn't refused on account of one that hasn't been saved yet" {
+  with_server(() => {
+    for neighbor in ["north", "east"] { sign_in(neighbor, neighbor) }
+    set_disk_fault(:slow(5s))
+    expect write_bytes("north", "{morning}\n", 1s).bytes() == ""
+    expect write_bytes("east", "PROPOSE p window t303 * 2027-03-01T14:00Z\n", 1s).bytes() == ""
+    expect write_bytes("east", "", 30s).bytes().starts_with("IMPOSSIBLE")
+  })
+}
+
 test "whatever fails, a confirmed proposal is kept" {
   with_server(() => {
     sign_in("writer", "north")

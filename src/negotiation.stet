@@ -108,12 +108,15 @@ fn outline_of(depot: Depot, standing: [Proposal], handovers: Handovers) -> Outli
 // Whether a term has both of its ends, and allows just the minutes that are workable.
 spec fn is_exact(term: Term, handovers: Handovers, network: Network) -> Bool {
   match term {
-    :window(name, Range { min: some(min), max: some(max) }) =>
-      handovers.get(name) is some(event) and outline.is_exact(network, epoch, event, min, max)
-    :gap(first, second, Range { min: some(min), max: some(max) }) => handovers.get(first)
-        is some(from)
-      and handovers.get(second) is some(to)
-      and outline.is_exact(network, from, to, min, max)
+    :window(name, Range { min: some(min), max: some(max) }) => {
+      event = handovers.get(name) else return false
+      outline.is_exact(network, epoch, event, min, max)
+    }
+    :gap(first, second, Range { min: some(min), max: some(max) }) => {
+      from = handovers.get(first) else return false
+      to = handovers.get(second) else return false
+      outline.is_exact(network, from, to, min, max)
+    }
     else => false
   }
 }

@@ -67,6 +67,7 @@ pub fn Period.latest(self, event: Event) -> Minutes {
   if event == epoch { 0 } else { @last }
 }
 
+// allow(slow-guard): It goes through the list anyway, to copy it.
 pub fn Network.add(edit self, demands: [Demand]) {
   require every demand in demands { demand.from < @size and demand.to < @size }
   claim @demands == old @demands + demands and @size == old @size

@@ -49,6 +49,7 @@ spec fn is_by_source(network: Network, outgoing: [List<Demand>]) -> Bool {
 }
 
 // Returns none if the network has no workable schedule.
+// allow(slow-guard): It does far more than that test for each event.
 pub fn of(network: Network, events: [Event]) -> Outline? {
   require every event in events { event < network.size }
   claim (result is not none) == network.is_possible()

@@ -15,3 +15,15 @@
 6. **Only I can change my proposals,** and once a proposal or a withdrawal is confirmed, a crash doesn't undo it.
 
 ## Other rules
+- An offer reserves nothing, and another neighbor's proposal may narrow it at any time. To fix a time, propose a window whose ends are equal.
+- Each window and gap is exact by itself. Choosing a time in one may narrow the others.
+- A proposal stands until it's withdrawn or replaced. The server's clock plays no part, and nothing expires.
+- A term whose minimum is over its maximum is refused with a loop, like any other impossible demand.
+- A refusal gives one loop, which may not be the only one or the shortest. Each line has one end of a range, and a negative minimum is written as a maximum the other way. A demand that both sides make is shown as `ours`.
+- A private event, another neighbor's handover and a name that doesn't exist all get the same `ERR unshared`.
+- The depot's file is refused if a handover's name has a crew member's name in it, as whole words between dashes. It's also refused if its limits can't all hold, with the lines that conflict.
+- At startup, saved proposals are tried in order of neighbor and then id. One is a misfit, as a whole, if it names a handover that's no longer shared, or conflicts with the limits and those kept before it.
+- Taking a neighbor's token away leaves its proposals standing. To drop them, stop sharing its handovers.
+- A neighbor has one request in progress at a time, over all of its connections. One that waits 10 seconds for its turn gets `ERR busy`.
+- A connection is closed after 5 idle minutes, or if a line takes over 30 seconds to arrive.
+- A gap's ends are within 9,999,999,999 minutes of 0, and a time is in the years 0 to 9999.

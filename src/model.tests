@@ -7,12 +7,13 @@ table Event | label: Str {
   a         | "a"
   b         | "b"
   c         | "c"
+  d         | "d"
   ana       | "ana.on"
 }
 
 table Neighbor | handovers: List<Event> {
-  north        | [:a, :b]
-  east         | [:b, :c]
+  north        | [:a, :b, :c]
+  east         | [:b, :c, :d]
 }
 
 type Id = p | q
@@ -35,9 +36,11 @@ fn Limit.holds(self, times: [Int]) -> Bool {
   (min else value) <= value <= (max else value)
 }
 
-fn schedules(limits: [Limit]) -> List<List<Int>> {
-  all = List<List<Int>>.filled_by(625, n => [n % 5, n / 5 % 5, n / 25 % 5, n / 125])
-  all.filter(times => limits.all(limit => limit.holds(times)))
+const every_schedule: List<[Int; 5]> =
+  List.filled_by(3125, n => [n % 5, n / 5 % 5, n / 25 % 5, n / 125 % 5, n / 625])
+
+fn schedules(limits: [Limit]) -> List<[Int; 5]> {
+  every_schedule.filter(times => limits.all(limit => limit.holds(times)))
 }
 
 fn all_limits(own: [Limit], standing: Standing) -> List<Limit> {
@@ -50,37 +53,87 @@ fn extremes(values: [Int]) -> (Int, Int) {
 
 fn expected_offer(neighbor: Neighbor, limits: [Limit]) -> Text {
   workable = schedules(limits)
-  (from, to) = (neighbor.handovers[0], neighbor.handovers[1])
-  (from_min, from_max) = extremes(workable.map(times => times[Int(from)]))
-  (to_min, to_max) = extremes(workable.map(times => times[Int(to)]))
-  (min, max) = extremes(workable.map(times => times[Int(to)] - times[Int(from)]))
-  var lines: List<Limit> = [:window(from, from_min, from_max), :window(to, to_min, to_max)]
-  if (min, max) != (to_min - from_max, to_max - from_min) { lines.push(:gap(from, to, min, max)) }
-  "OK {lines.size}\n{written(lines, "\n")}"
+  var windows = List<Limit>(), gaps = List<Limit>()
+  for i, from in neighbor.handovers {
+    (from_min, from_max) = extremes(workable.map(times => times[Int(from)]))
+    windows.push(:window(from, from_min, from_max))
+    for to in neighbor.handovers[i + 1..] {
+      (to_min, to_max) = extremes(workable.map(times => times[Int(to)]))
+      (min, max) = extremes(workable.map(times => times[Int(to)] - times[Int(from)]))
+      if (min, max) != (to_min - from_max, to_max - from_min) {
+        gaps.push(:gap(from, to, min, max))
+      }
+    }
+  }
+
+  "OK {windows.size + gaps.size}\n{written(windows + gaps, "\n")}"
 }
 
-// Expects each step to be true of its source, and the steps together to leave no schedule.
+fn expected_list(neighbor: Neighbor, standing: Standing) -> Text {
+  lines = Id.all.filter_map(id => {
+    "\n{id.name} {written(try standing.get((neighbor, id)), "; ")}"
+  })
+
+  "OK {lines.size}{lines.join("")}"
+}
+
+// A line of a loop asks for `minutes` from one event to another. None is the start of the period.
+data Leg { from: Event?, to: Event?, minutes: Int }
+
+fn Limit.leg(self) -> Leg {
+  match self {
+    :window(event, some(min), none) => Leg { from: none, to: event, minutes: min }
+    :window(event, none, some(max)) => Leg { from: event, to: none, minutes: -max }
+    :gap(from, to, some(min), none) => Leg { from, to, minutes: min }
+    :gap(from, to, none, some(max)) => Leg { from: to, to: from, minutes: -max }
+    else => panic("a line of a loop has one end of a range")
+  }
+}
+
+// Expects each step to be true of its source, and the steps to form a closed loop that has the
+// stated shortfall and leaves no schedule.
 fn expect_loop(reply: Str, neighbor: Neighbor, own: [Limit], tried: Standing) {
   lines = reply.lines()
-  expect lines[0].starts_with("IMPOSSIBLE {lines.size - 1} ")
   var steps = List<Limit>(), others = copy tried
   others.retain((key, _) => key.0 != neighbor)
   for line in lines[1..] {
     words = line.words().list()
     is_ours = words[0] == "ours"
     step = read_limit(words[if is_ours { 1 } else { 2 }..])
-    source = if is_ours {
-      all_limits(own, others)
+    expect step.shared_with(neighbor) == step
+    if is_ours {
+      expect schedules(all_limits(own, others)).all(times => step.holds(times))
     } else {
-      tried.get((neighbor, Id.from_name(words[1]) else panic("no id"))) else panic("no proposal")
+      // A proposal that can't hold by itself would imply anything, so look for the very demand.
+      id = Id.from_name(words[1]) else panic("no id")
+      source = tried.get((neighbor, id)) else panic("no proposal")
+      expect words[0] == "yours"
+        and source.any(limit => limit.ends().any(end => end.leg() == step.leg()))
     }
 
-    expect step.shared_with(neighbor) == step
-    expect schedules(source).all(times => step.holds(times))
     steps.push(step)
   }
 
+  legs = steps.map(step => step.leg())
+  for i, leg in legs { expect leg.to == legs[(i + 1) % legs.size].from }
+  expect lines[0] == "IMPOSSIBLE {legs.size} {legs.sum(leg => leg.minutes)}"
   expect schedules(steps).is_empty()
+}
+
+// Returns a limit for each end that isn't open.
+fn Limit.ends(self) -> List<Limit> {
+  ends: List<Limit?> = match self {
+    :window(event, min, max) => [
+      min.map(end => :window(event, end, none)),
+      max.map(end => :window(event, none, end)),
+    ]
+    :gap(from, to, min, max) => [
+      min.map(end => :gap(from, to, end, none)),
+      max.map(end => :gap(from, to, none, end)),
+    ]
+  }
+
+  ends.filter_map(end => end)
 }
 
 // Moves a limit on to the neighbor's own handovers, so that no generated proposal is wasted.
@@ -92,7 +145,7 @@ fn Limit.shared_with(self, neighbor: Neighbor) -> Limit {
 }
 
 fn Event.shared_with(self, neighbor: Neighbor) -> Event {
-  if neighbor.handovers.has(self) { self } else { neighbor.handovers[Int(self) % 2] }
+  if neighbor.handovers.has(self) { self } else { neighbor.handovers[Int(self) % 3] }
 }
 
 // ## Text
@@ -182,7 +235,8 @@ test "the server agrees with a model that tries every schedule" (
     crew ana on
     handover a north
     handover b north east
-    handover c east
+    handover c north east
+    handover d east
     {written(own, "\n")}
     """
   tokens = "TOKENS=north:north-0123456789abcdef,east:east-0123456789abcdef"
@@ -193,6 +247,7 @@ test "the server agrees with a model that tries every schedule" (
       play(action, own, edit standing)
       for neighbor in Neighbor.all {
         expect ask(neighbor, "SHOW") == expected_offer(neighbor, all_limits(own, standing))
+        expect ask(neighbor, "LIST") == expected_list(neighbor, standing)
       }
     }
   })

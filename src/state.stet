@@ -29,12 +29,31 @@ pub spec fn State.stands(self, proposal: Proposal) -> Bool {
 // Returns them in the order of their neighbors, and then of their ids.
 pub fn State.standing(self) -> List<Proposal> {
   claim every proposal: Proposal { result.has(proposal) == @stands(proposal) }
+  claim every i, first in result {
+    every second in result[i + 1..] { first.neighbor != second.neighbor or first.id != second.id }
+  }
 
   @proposals.all().to_list().map(((key, terms)) => Proposal { neighbor: key.0, id: key.1, terms })
 }
 
 pub fn State.proposals_of(self, neighbor: Str) -> List<Proposal> {
+  claim every proposal: Proposal {
+    result.has(proposal) == (@stands(proposal) and proposal.neighbor == neighbor)
+  }
+
   @standing().filter(proposal => proposal.neighbor == neighbor)
+}
+
+// How many terms the neighbor would have if this proposal stood. The one that it replaces doesn't
+// count, and nor do other neighbors'.
+pub spec fn terms_with(standing: [Proposal], proposal: Proposal) -> Int {
+  proposal.terms.size + standing.sum(other => {
+    if other.neighbor == proposal.neighbor and other.id != proposal.id {
+      other.terms.size
+    } else {
+      0
+    }
+  })
 }
 
 // The first two cases hold the proposal, and the others that it was judged with.
@@ -61,6 +80,8 @@ pub fn State.propose(edit self, depot: Depot, proposal: Proposal) -> Verdict {
   }
 
   claim (result is :not_shared) == not proposal.is_shared(depot)
+  claim (result is :over_quota)
+    == (proposal.is_shared(depot) and terms_with((old self).standing(), proposal) > 5_000)
 
   // Nobody else's proposal is touched, and nor are this neighbor's others.
   claim every other: (Text, Name) {

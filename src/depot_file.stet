@@ -35,6 +35,8 @@ type Draft {
 }
 
 pub fn parse(text: Str) -> Depot {
+  claim if succeeds { result.limits.is_possible() }
+
   var period: Period? = none, draft = Draft {}
   for index, line in text.lines() {
     words = line.cut('#').0.words().list()
@@ -91,6 +93,8 @@ fn Draft.declare(edit self, name: Str) -> Event {
 }
 
 fn Draft.finish(self, period: Period) -> Depot {
+  claim if succeeds { result.limits.is_possible() }
+
   for name, line in @handover_lines {
     if @names_crew(name) { fail Mistake { lines: [line], problem: :names_crew } }
   }

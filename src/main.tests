@@ -247,6 +247,61 @@ test "a proposal that new limits rule out is only dropped if the operator says s
   })
 }
 
+const plain_start = "--depot central.depot --listen 127.0.0.1:8090"
+
+// Each proposal fits these limits by itself, but they no longer fit together.
+const later_relief = "{central}gap t101 t303 480 *\n"
+
+// Leaves the server stopped, with North's proposal as a misfit.
+fn save_proposals_and_change_limits() {
+  for neighbor in ["north", "east"] { sign_in("old {neighbor}", neighbor) }
+  expect send("old north", morning) == after_morning
+  expect send("old east", "PROPOSE early window t303 * 2027-03-01T16:00Z").starts_with("OK 1")
+  send_sigterm()
+  write_file("central.depot", later_relief)
+}
+
+test "a start that's refused drops nothing" {
+  with_server(() => {
+    save_proposals_and_change_limits()
+    expect run_command(plain_start).exit_code == 2
+
+    write_file("central.depot", central)
+    start(plain_start.words().map(word => Text(word)))
+    sign_in("north", "north")
+    expect send("north", "LIST") == morning_listed
+  })
+}
+
+test "a dropped proposal stays dropped after a power loss, even if the old limits come back" {
+  with_server(() => {
+    save_proposals_and_change_limits()
+    start("{plain_start} --drop-misfits".words().map(word => Text(word)))
+    power_loss()
+
+    write_file("central.depot", each(later_relief, central))
+    start(plain_start.words().map(word => Text(word)))
+    for neighbor in ["north", "east"] { sign_in(neighbor, neighbor) }
+    expect send("north", "LIST") == "OK 0"
+    expect send("east", "LIST") == "OK 1\nearly window t303 * 2027-03-01T16:00Z"
+    expect send("north", "SHOW").starts_with("OK 3\nwindow t101 2027-03-01T06:45Z")
+  })
+}
+
+test "whatever fails during a drop, the proposals that fit are kept" {
+  with_server(() => {
+    save_proposals_and_change_limits()
+    dropping = "{plain_start} --drop-misfits".words().map(word => Text(word))
+    simulate(() => start(dropping))
+    power_loss()
+
+    start(dropping)
+    for neighbor in ["north", "east"] { sign_in(neighbor, neighbor) }
+    expect send("north", "LIST") == "OK 0"
+    expect send("east", "SHOW") == "OK 1\nwindow t303 2027-03-01T14:45Z 2027-03-01T16:00Z"
+  })
+}
+
 test "a proposal follows its handover's name when the file's lines are moved" {
   with_server(() => {
     sign_in("before", "north")

@@ -117,5 +117,37 @@ pub fn State.withdraw(edit self, neighbor: Str, id: Name) -> List<Proposal>? {
 }
 
 pub fn State.drop(edit self, proposals: [Proposal]) {
+  claim every key: (Text, Name) {
+    @proposals.get(key)
+      == if any dropped in proposals { key == (dropped.neighbor, dropped.id) } {
+        none
+      } else {
+        (old @proposals).get(key)
+      }
+  }
+
   for proposal in proposals { @proposals.remove((proposal.neighbor, proposal.id)) }
+}
+
+// Whatever was saved, dropping the misfits leaves just the other proposals, which are workable. So
+// the next start finds no misfits. Nothing calls this. It's here for its proof.
+pub fn dropping_misfits_mends_the_schedule(edit state: State, depot: Depot) -> ProofOnly<Bool> {
+  claim result
+
+  before = state.standing()
+  misfits = negotiation.misfits(depot, before)
+  state.drop(misfits)
+  after = state.standing()
+  spec rest = negotiation.without(before, misfits)
+  prove every proposal in after { rest.has(proposal) }
+  proof if depot.limits.is_possible() { negotiation.fewer_can_be_honored(depot, rest, after) }
+  next_misfits = negotiation.misfits(depot, after)
+  proof_only(
+    (every proposal: Proposal { after.has(proposal) == rest.has(proposal) })
+      and if depot.limits.is_possible() {
+        negotiation.can_honor(depot, after) and next_misfits.is_empty()
+      } else {
+        true
+      }
+  )
 }

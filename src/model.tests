@@ -1,6 +1,6 @@
 // Compares the real server with a model that tries every schedule of a tiny depot, whose period is
 // five minutes long. The model reads and writes the protocol's text, and calls none of the code.
-import server/scenarios { kill, start, write_bytes }
+import server/scenarios { kill, run_command, start, write_bytes, write_file }
 import ./main
 
 table Event | label: Str {
@@ -21,7 +21,13 @@ type Time = Int where 0 <= it <= 4
 type Span = Int where -4 <= it <= 4
 type Limit = window(Event, Time?, Time?) | gap(Event, Event, Span?, Span?)
 type Limits = List<Limit> where 1 <= it.size <= 2
-type Action = propose(Neighbor, Id, Limits) | withdraw(Neighbor, Id) | crash
+
+type Action =
+  | propose(Neighbor, Id, Limits)
+  | withdraw(Neighbor, Id)
+  | crash
+  | new_limits([Limit; 5])
+
 type Actions = List<Action> where it.size <= 16
 type Standing = Map<(Neighbor, Id), List<Limit>>
 
@@ -45,6 +51,26 @@ fn schedules(limits: [Limit]) -> List<[Int; 5]> {
 
 fn all_limits(own: [Limit], standing: Standing) -> List<Limit> {
   own + standing.values().flat_map(limits => limits)
+}
+
+// Leaves out each limit that can't hold with the earlier ones, so that the depot's file is valid.
+fn workable_part(drawn: [Limit]) -> List<Limit> {
+  var own = List<Limit>()
+  for limit in drawn {
+    if not schedules(own + [limit]).is_empty() { own.push(limit) }
+  }
+
+  own
+}
+
+// Tries the proposals in order of neighbor and then id.
+fn those_that_fit(own: [Limit], saved: Standing) -> Standing {
+  var kept: Standing = Map()
+  for key in saved.keys().sorted_by(((neighbor, id)) => (neighbor.name, id.name)) {
+    if not schedules(all_limits(own, kept) + saved[key]).is_empty() { kept[key] = saved[key] }
+  }
+
+  kept
 }
 
 fn extremes(values: [Int]) -> (Int, Int) {
@@ -164,6 +190,18 @@ fn written(limits: [Limit], separator: Str) -> Text {
   lines.join(separator)
 }
 
+fn depot_text(own: [Limit]) -> Text {
+  """
+    period {time_text(0)} {time_text(4)}
+    crew ana on
+    handover a north
+    handover b north east
+    handover c north east
+    handover d east
+    {written(own, "\n")}
+    """
+}
+
 fn read_event(word: Str) -> Event { Event.from_name(word) else panic("not a handover") }
 
 fn read_end(word: Str) -> Int? {
@@ -191,7 +229,30 @@ fn ask(neighbor: Neighbor, request: Str) -> Text {
   answer.trim_end()
 }
 
-fn play(action: Action, own: [Limit], edit standing: Standing) {
+const arguments: List<Text> = ["--depot", "depot", "--listen", "127.0.0.1:8090"]
+
+// Restarts the server on these limits. It has to name every misfit, and drop them only when told.
+fn restart_with(own: [Limit], edit standing: Standing) {
+  kill()
+  write_file("depot", depot_text(own))
+  kept = those_that_fit(own, standing)
+  if kept != standing {
+    refusal = run_command(arguments.join(" "))
+    expect refusal.exit_code == 2
+    for (neighbor, id), _ in standing {
+      is_named = refusal.stderr.contains("proposal {id.name} from {neighbor.name} no longer fits")
+      expect is_named == not kept.has((neighbor, id))
+    }
+
+    start(arguments + ["--drop-misfits"])
+    kill()
+    standing = kept
+  }
+
+  start(arguments)
+}
+
+fn play(action: Action, edit own: List<Limit>, edit standing: Standing) {
   match action {
     :propose(neighbor, id, drawn) => {
       limits = drawn.map(limit => limit.shared_with(neighbor))
@@ -215,7 +276,11 @@ fn play(action: Action, own: [Limit], edit standing: Standing) {
     }
     :crash => {
       kill()
-      start([])
+      start(arguments)
+    }
+    :new_limits(drawn) => {
+      own = workable_part(drawn)
+      restart_with(own, edit standing)
     }
   }
 }
@@ -225,26 +290,14 @@ test "the server agrees with a model that tries every schedule" (
   actions: Actions,
 ) with scenarios {
   set_time_limit(120s)
-  var own = List<Limit>()
-  for limit in drawn {
-    if not schedules(own + [limit]).is_empty() { own.push(limit) }
-  }
-
-  depot = """
-    period {time_text(0)} {time_text(4)}
-    crew ana on
-    handover a north
-    handover b north east
-    handover c north east
-    handover d east
-    {written(own, "\n")}
-    """
+  var own = workable_part(drawn)
   tokens = "TOKENS=north:north-0123456789abcdef,east:east-0123456789abcdef"
   settings: List<Str> = ["--depot", "depot", "--listen", "127.0.0.1:8090", tokens]
+  depot = depot_text(own)
   scenarios.run(main.main, settings: settings, files: [("depot", depot)], () => {
     var standing: Standing = Map()
     for action in actions {
-      play(action, own, edit standing)
+      play(action, edit own, edit standing)
       for neighbor in Neighbor.all {
         expect ask(neighbor, "SHOW") == expected_offer(neighbor, all_limits(own, standing))
         expect ask(neighbor, "LIST") == expected_list(neighbor, standing)

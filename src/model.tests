@@ -229,6 +229,8 @@ fn ask(neighbor: Neighbor, request: Str) -> Text {
   answer.trim_end()
 }
 
+const tokens = "TOKENS=north:north-0123456789abcdef,east:east-0123456789abcdef"
+const settings: List<Str> = ["--depot", "depot", "--listen", "127.0.0.1:8090", tokens]
 const arguments: List<Text> = ["--depot", "depot", "--listen", "127.0.0.1:8090"]
 
 // Restarts the server on these limits. It has to name every misfit, and drop them only when told.
@@ -291,8 +293,6 @@ test "the server agrees with a model that tries every schedule" (
 ) with scenarios {
   set_time_limit(120s)
   var own = workable_part(drawn)
-  tokens = "TOKENS=north:north-0123456789abcdef,east:east-0123456789abcdef"
-  settings: List<Str> = ["--depot", "depot", "--listen", "127.0.0.1:8090", tokens]
   depot = depot_text(own)
   scenarios.run(main.main, settings: settings, files: [("depot", depot)], () => {
     var standing: Standing = Map()
@@ -303,5 +303,53 @@ test "the server agrees with a model that tries every schedule" (
         expect ask(neighbor, "LIST") == expected_list(neighbor, standing)
       }
     }
+  })
+}
+
+// ## What a neighbor can't tell
+
+type Request = propose(Id, Limits) | withdraw(Id)
+type Requests = List<Request> where 1 <= it.size <= 16
+
+fn replies_to_north(requests: [Request]) -> List<Text> {
+  lines = requests.flat_map(request => match request {
+    :propose(id, drawn) => {
+      limits = drawn.map(limit => limit.shared_with(:north))
+      ["PROPOSE {id.name} {written(limits, "; ")}", "SHOW"]
+    }
+    :withdraw(id) => ["WITHDRAW {id.name}", "LIST"]
+  })
+
+  lines.map(line => ask(:north, line))
+}
+
+// The twin has no crew and no other neighbor, and its limits are just the freedom that the first
+// depot leaves North. Any two depots that leave the same freedom have the same twin.
+test "a neighbor can't tell a depot from a twin that has only the same freedom" (
+  drawn: [Limit; 5],
+  drawn_for_east: [Limit; 2],
+  requests: Requests,
+) with scenarios {
+  set_time_limit(120s)
+  own = workable_part(drawn)
+  limits = workable_part(own + drawn_for_east.map(limit => limit.shared_with(:east)))
+  twin = """
+    period {time_text(0)} {time_text(4)}
+    handover a north
+    handover b north
+    handover c north
+    {expected_offer(:north, limits).lines()[1..].join("\n")}
+    """
+  depot = depot_text(own)
+  files: List<(Str, [u8])> = [("depot", depot), ("twin", twin)]
+  scenarios.run(main.main, settings: settings, files: files, () => {
+    for i, limit in limits[own.size..] {
+      expect ask(:east, "PROPOSE {Id.all[i].name} {written([limit], "")}").starts_with("OK")
+    }
+
+    replies = replies_to_north(requests)
+    kill()
+    start(["--depot", "twin", "--data", "twin-data", "--listen", "127.0.0.1:8090"])
+    expect replies_to_north(requests) == replies
   })
 }

@@ -323,8 +323,8 @@ fn replies_to_north(requests: [Request]) -> List<Text> {
   lines.map(line => ask(:north, line))
 }
 
-// The twin has no crew and no other neighbor, and its limits are just the freedom that the first
-// depot leaves North. Any two depots that leave the same freedom have the same twin.
+// The twin has no crew, no other neighbor and a longer period, and its limits are just the freedom
+// that the first depot leaves North. Any two depots that leave the same freedom have the same twin.
 test "a neighbor can't tell a depot from a twin that has only the same freedom" (
   drawn: [Limit; 5],
   drawn_for_east: [Limit; 2],
@@ -334,7 +334,7 @@ test "a neighbor can't tell a depot from a twin that has only the same freedom" 
   own = workable_part(drawn)
   limits = workable_part(own + drawn_for_east.map(limit => limit.shared_with(:east)))
   twin = """
-    period {time_text(0)} {time_text(4)}
+    period 2027-02-01T00:00Z 2027-04-01T00:00Z
     handover a north
     handover b north
     handover c north

@@ -2,8 +2,9 @@
 part conflicts, misfits, offers, proofs/misfits
 
 import ./depot { Depot, Handovers }
+import ./minutes { max_minutes }
 import ./names { Name }
-import ./network { Demand, Event, Network, Schedule, epoch, meets }
+import ./network { Demand, Event, Network, Period, Schedule, epoch, meets }
 import ./outline { Gap, Outline }
 import ./terms { Range, Term }
 
@@ -40,18 +41,7 @@ pub fn Proposal.demands(self, depot: Depot) -> List<Demand>? {
     }
   }
 
-  handovers = depot.shared_with(@neighbor)
-  var demands = List<Demand>()
-  for at, term in @terms {
-    invariant every schedule: Schedule {
-      (every done in @terms[..at] { done.holds(handovers, schedule.times) })
-        == every demand in demands { meets(schedule.times, demand) }
-    }
-
-    demands.append(try term.demands(handovers))
-  }
-
-  demands
+  terms.all_demands(@terms, depot.shared_with(@neighbor))
 }
 
 fn Proposal.checked_demands(self, depot: Depot) -> List<Demand> {

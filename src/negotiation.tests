@@ -81,6 +81,28 @@ test "the most extreme times and gaps are explained" {
     == ["9999999609", "p gap t101 t202 9999999999 *", "ours gap t101 t202 * 390"]
 }
 
+// Returns what North is told when its only proposal is refused by a depot with these lines.
+fn refusal_by(lines: [Str], text: Str) -> Conflict {
+  conflict(depot_file.parse(lines.join("\n")), [proposal("north", "p", text)], "north")
+}
+
+const three_handovers = "handover a north\nhandover b north\nhandover c north"
+
+test "the choice of loop doesn't show whether the depot has a crew" {
+  period = "period 1969-12-31T07:20Z 1969-12-31T07:28Z"
+  text = "gap a b 6 *; window a 1969-12-31T07:31Z *"
+  expect refusal_by([period, "crew ana on", three_handovers], text)
+    == refusal_by([period, three_handovers], text)
+}
+
+test "the choice of loop doesn't show the depot's period" {
+  windows =
+    ["a", "b", "c"].map(name => "window {name} 2027-03-01T08:00Z 2027-03-01T08:08Z").join("\n")
+  text = "gap c a * -10; gap b c * -10"
+  expect refusal_by(["period 2027-03-01T08:00Z 2027-03-01T08:08Z", three_handovers, windows], text)
+    == refusal_by(["period 2027-03-01T00:00Z 2027-03-02T00:00Z", three_handovers, windows], text)
+}
+
 test "only the proposals that don't fit are misfits" {
   proposals = [
     proposal("east", "early", "window t303 * 2027-03-01T14:00Z"),

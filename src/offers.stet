@@ -1,8 +1,11 @@
 // The windows and gaps that a neighbor is offered.
 part of negotiation
 
+// The events that a neighbor knows of. Its outline numbers them by their places here.
+fn known_events(handovers: Handovers) -> List<Event> { [epoch] + handovers.values() }
+
 fn outline_of(depot: Depot, standing: [Proposal], handovers: Handovers) -> Outline {
-  outline.of(combine(depot, standing), handovers.values())
+  outline.of(combine(depot, standing), known_events(handovers))
     else panic("the standing proposals are always workable")
 }
 
@@ -33,26 +36,17 @@ pub fn offer(depot: Depot, standing: [Proposal], neighbor: Str) -> List<Term> {
   claim every term in result { term.only_names(depot.shared_with(neighbor)) }
 
   handovers = depot.shared_with(neighbor)
-  open = outline_of(depot, standing, handovers)
-  names = names_by_event(handovers)
+  terms_for(handovers.keys(), outline_of(depot, standing, handovers))
+}
+
+fn terms_for(names: [Text], open: Outline) -> List<Term> {
   (open.windows + open.gaps).map(gap => {
     term_for(names, gap.from, gap.to, Range { min: gap.min, max: gap.max })
   })
 }
 
-fn names_by_event(handovers: Handovers) -> Map<Event, Text> {
-  claim every event, name in result { handovers.get(name) == event }
-
-  var names = Map<Event, Text>()
-  for name, event in handovers { names[event] = name }
-  names
-}
-
-fn term_for(names: Map<Event, Text>, from: Event, to: Event, range: Range) -> Term {
-  if from == epoch { return :window(name_of(names, to), range) }
-  :gap(name_of(names, from), name_of(names, to), range)
-}
-
-fn name_of(names: Map<Event, Text>, event: Event) -> Text {
-  names.get(event) else panic("a reply is only about the caller's handovers")
+// The events are numbered as in an outline, so the first name is that of event 1.
+fn term_for(names: [Text], from: Event, to: Event, range: Range) -> Term {
+  if from == epoch { return :window(names[to - 1], range) }
+  :gap(names[from - 1], names[to - 1], range)
 }

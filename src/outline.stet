@@ -4,15 +4,16 @@ part proofs/outline
 import ./minutes { Minutes }
 import ./network { Demand, Event, Network, Schedule, epoch, meets }
 
-// `to` can come from `min` to `max` minutes after `from`.
+// `to` can come from `min` to `max` minutes after `from`. An outline numbers its events afresh, by
+// their places in the list that it was given, so their numbers say nothing of those left out.
 pub data Gap { from: Event, to: Event, min: Minutes, max: Minutes }
 
 pub fn Gap.demands(self) -> List<Demand> {
   [Demand { from: @from, to: @to, min: @min }, Demand { from: @to, to: @from, min: -@max }]
 }
 
-// There's a window for each event, which is its gap from the epoch. A pair of events only has a
-// gap if that's tighter than their two windows already make it.
+// The first event is the outline's epoch. Each other event has a window, which is its gap from
+// that. A pair of them only has a gap if that's tighter than their two windows already make it.
 pub data Outline { windows: List<Gap>, gaps: List<Gap> }
 
 // Whether some workable schedule has `to` just this long after `from`.
@@ -48,79 +49,160 @@ spec fn is_by_source(network: Network, outgoing: [List<Demand>]) -> Bool {
     }
 }
 
+pub spec fn Gap.is_exact(self, network: Network, events: [Event]) -> Bool {
+  @from < @to < events.size and is_exact(network, events[@from], events[@to], @min, @max)
+}
+
+// Whether two events' gap is listed, or else is exactly what their windows allow.
+pub spec fn covers(
+  network: Network,
+  events: [Event],
+  gaps: [Gap],
+  first: Gap,
+  second: Gap,
+) -> Bool {
+  any gap in gaps { gap.from == first.to and gap.to == second.to }
+    or first.to < second.to < events.size
+      and is_exact(
+        network,
+        events[first.to],
+        events[second.to],
+        second.min - first.max,
+        second.max - first.min,
+      )
+}
+
 // Returns none if the network has no workable schedule.
 // allow(slow-guard): It does far more than that test for each event.
 pub fn of(network: Network, events: [Event]) -> Outline? {
-  require every event in events { event < network.size }
+  require events.size > 0 and every event in events { event < network.size }
   claim (result is not none) == network.is_possible()
   claim if result is some(found) {
-    found.windows.size == events.size and every i, window in found.windows {
-      window.from == epoch
-        and window.to == events[i]
-        and is_exact(network, epoch, window.to, window.min, window.max)
+    found.windows.size == events.size - 1 and every i, window in found.windows {
+      window.from == epoch and window.to == i + 1 and window.is_exact(network, events)
     }
   }
 
   claim if result is some(found) {
-    every gap in found.gaps { is_exact(network, gap.from, gap.to, gap.min, gap.max) }
+    every gap in found.gaps { gap.from != epoch and gap.is_exact(network, events) }
   }
 
   // Nothing is lost by leaving a gap out.
   claim if result is some(found) {
-    every i in 0..events.size {
-      every j in i + 1..events.size {
-        covers(network, found.gaps, found.windows[i], found.windows[j])
+    every i in 0..found.windows.size {
+      every j in i + 1..found.windows.size {
+        covers(network, events, found.gaps, found.windows[i], found.windows[j])
       }
     }
   }
 
+  least = try least_gaps_among(network, events)
+  proof least_gaps_are_all_exact(network, events, least)
+  from_least_gaps(least)
+}
+
+spec fn is_square(least: [List<Int>]) -> Bool {
+  every row in least { row.size == least.size }
+}
+
+spec fn are_least(network: Network, events: [Event], least: [List<Int>]) -> Bool {
+  least.size == events.size and is_square(least) and every i in 0..events.size {
+    every j in 0..events.size { is_least(network, events[i], events[j], least[i][j]) }
+  }
+}
+
+// Returns how soon after each of these events each other can come, with a row for each.
+fn least_gaps_among(network: Network, events: [Event]) -> List<List<Int>>? {
+  proved require every event in events { event < network.size }
+  claim (result is not none) == network.is_possible()
+  claim if result is some(least) { are_least(network, events, least) }
+
   :workable(schedule) = network.solve() else return none
   outgoing = demands_by_source(network)
-  from_epoch = least_gaps(network, outgoing, schedule, epoch)
-  var windows = List<Gap>(), least = List<List<Int>>()
+  var least = List<List<Int>>()
   for at, event in events {
-    invariant windows.size == at and least.size == at
-    invariant every i, window in windows {
-      window.from == epoch
-        and window.to == events[i]
-        and is_exact(network, epoch, window.to, window.min, window.max)
-    }
-
+    invariant least.size == at
     invariant every i, row in least {
       row.size == events.size
         and every j in 0..events.size { is_least(network, events[i], events[j], row[j]) }
     }
 
     from_event = least_gaps(network, outgoing, schedule, event)
-    proof least_gaps_are_exact(network, epoch, event, from_epoch[event], -from_event[epoch])
-    windows.push(Gap { from: epoch, to: event, min: from_epoch[event], max: -from_event[epoch] })
     least.push(events.map(other => from_event[other]))
   }
 
-  var gaps = List<Gap>()
-  for i in 0..events.size {
-    invariant every gap in gaps { is_exact(network, gap.from, gap.to, gap.min, gap.max) }
+  least
+}
 
-    for j in i + 1..events.size {
-      invariant every a in 0..i {
-        every b in a + 1..events.size { covers(network, gaps, windows[a], windows[b]) }
+spec fn Gap.is_from(self, least: [List<Int>]) -> Bool {
+  is_square(least)
+    and @from < @to < least.size
+    and @min == least[@from][@to]
+    and @max == -least[@to][@from]
+}
+
+// Whether the least gaps between two events are more than their windows give.
+spec fn needs_gap(least: [List<Int>], i: Int, j: Int) -> Bool {
+  is_square(least)
+    and epoch < i < j < least.size
+    and (least[i][j] > least[i][epoch] + least[epoch][j]
+      or least[j][i] > least[j][epoch] + least[epoch][i])
+}
+
+// This sees nothing of the network but these gaps, so an outline can't tell any more about it.
+fn from_least_gaps(least: [List<Int>]) -> Outline {
+  proved require least.size > 0 and is_square(least)
+  claim result.windows.size == least.size - 1 and every i, window in result.windows {
+    window.from == epoch and window.to == i + 1 and window.is_from(least)
+  }
+
+  claim every gap in result.gaps { gap.is_from(least) and needs_gap(least, gap.from, gap.to) }
+  claim every i in 1..least.size {
+    every j in i + 1..least.size {
+      if needs_gap(least, i, j) {
+        any gap in result.gaps { gap.from == i and gap.to == j }
+      }
+    }
+  }
+
+  windows = List.filled_by(least.size - 1, i => gap_between(least, epoch, i + 1))
+  var gaps = List<Gap>()
+  for i in 1..least.size {
+    invariant every gap in gaps { gap.is_from(least) and needs_gap(least, gap.from, gap.to) }
+    invariant every a in 1..i {
+      every b in a + 1..least.size {
+        if needs_gap(least, a, b) {
+          any gap in gaps { gap.from == a and gap.to == b }
+        }
+      }
+    }
+
+    for j in i + 1..least.size {
+      invariant every gap in gaps { gap.is_from(least) and needs_gap(least, gap.from, gap.to) }
+      invariant every a in 1..i {
+        every b in a + 1..least.size {
+          if needs_gap(least, a, b) {
+            any gap in gaps { gap.from == a and gap.to == b }
+          }
+        }
       }
 
-      invariant every b in i + 1..j { covers(network, gaps, windows[i], windows[b]) }
+      invariant every b in i + 1..j {
+        if needs_gap(least, i, b) {
+          any gap in gaps { gap.from == i and gap.to == b }
+        }
+      }
 
-      gap = Gap { from: events[i], to: events[j], min: least[i][j], max: -least[j][i] }
-      proof least_gaps_are_exact(network, gap.from, gap.to, gap.min, gap.max)
-      if gap.is_tighter_than(windows[i], windows[j]) { gaps.push(gap) }
+      gap = gap_between(least, i, j)
+      if gap.is_tighter_than(windows[i - 1], windows[j - 1]) { gaps.push(gap) }
     }
   }
 
   Outline { windows, gaps }
 }
 
-// Whether two events' gap is listed, or else is exactly what their windows allow.
-pub spec fn covers(network: Network, gaps: [Gap], first: Gap, second: Gap) -> Bool {
-  any gap in gaps { gap.from == first.to and gap.to == second.to }
-    or is_exact(network, first.to, second.to, second.min - first.max, second.max - first.min)
+fn gap_between(least: [List<Int>], from: Event, to: Event) -> Gap {
+  Gap { from, to, min: least[from][to], max: -least[to][from] }
 }
 
 fn Gap.is_tighter_than(self, from_window: Gap, to_window: Gap) -> Bool {

@@ -7,12 +7,18 @@ fn is_within(times: [Int], gap: Gap) -> Bool {
 
 test "an outline allows just the times that are part of a workable schedule" (world: SmallWorld) {
   schedules = workable_schedules(world)
-  outline = of(network_of(world), [3, 1, 4]) else {
+  events: List<Event> = [epoch, 3, 1, 4]
+  outline = of(network_of(world), events) else {
     expect schedules.is_empty()
     return
   }
 
-  limits = outline.windows + outline.gaps
+  limits = (outline.windows + outline.gaps).map(gap => Gap {
+    ..gap,
+    from: events[gap.from],
+    to: events[gap.to],
+  })
+
   for n in 0..343 {
     // Event 2 isn't in the outline, and the others also go a minute past each end of the period.
     times: List<Int> = [0, n % 7 - 2, 0, n / 7 % 7 - 2, n / 49 - 2]
@@ -29,7 +35,7 @@ test "an outline allows just the times that are part of a workable schedule" (wo
 test "a gap is left out unless it says more than the windows do" {
   var day = Network(4, Period { first: 0, last: 100 })
   day.add([Demand { from: 1, to: 4, min: 10 }, Demand { from: 4, to: 2, min: 20 }])
-  expect of(day, [1, 2, 3]) == Outline {
+  expect of(day, [epoch, 1, 2, 3]) == Outline {
     windows: [
       Gap { from: epoch, to: 1, min: 0, max: 70 },
       Gap { from: epoch, to: 2, min: 30, max: 100 },

@@ -75,6 +75,29 @@ pub fn Term.demands(self, events: Map<Text, Event>) -> List<Demand>? {
   }
 }
 
+// Returns the demands of all of these terms, or none if one names any other event.
+pub fn all_demands(terms: [Term], events: Map<Text, Event>) -> List<Demand>? {
+  claim (result is not none) == every term in terms { term.only_names(events) }
+  claim if result is some(found) {
+    every schedule: Schedule {
+      (every term in terms { term.holds(events, schedule.times) })
+        == every demand in found { meets(schedule.times, demand) }
+    }
+  }
+
+  var found = List<Demand>()
+  for at, term in terms {
+    invariant every schedule: Schedule {
+      (every done in terms[..at] { done.holds(events, schedule.times) })
+        == every demand in found { meets(schedule.times, demand) }
+    }
+
+    found.append(try term.demands(events))
+  }
+
+  found
+}
+
 fn Range.demands(self, from: Event, to: Event) -> List<Demand> {
   var demands = List<Demand>()
   if @min is some(least) { demands.push(Demand { from, to, min: least }) }

@@ -7,6 +7,27 @@ proof fn settled_gaps_are_least(network: Network, source: Event, least: [Int]) {
   claim every event in 0..network.size { is_least(network, source, event, least[event]) }
 }
 
+proof fn least_gaps_are_all_exact(network: Network, events: [Event], least: [List<Int>]) {
+  require are_least(network, events, least)
+  claim every i in 0..events.size {
+    every j in 0..events.size {
+      is_exact(network, events[i], events[j], least[i][j], -least[j][i])
+    }
+  }
+
+  claim every i in 0..events.size {
+    every j in 0..events.size { least[i][j] >= least[i][epoch] + least[epoch][j] }
+  }
+
+  prove every i in 0..events.size {
+    every j in 0..events.size {
+      is_exact(network, events[i], events[j], least[i][j], -least[j][i])
+    }
+  } by {
+    least_gaps_are_exact(network, events[i], events[j], least[i][j], -least[j][i])
+  }
+}
+
 proof fn least_gaps_are_exact(network: Network, from: Event, to: Event, min: Int, max: Int) {
   require is_least(network, from, to, min) and is_least(network, to, from, -max)
   claim is_exact(network, from, to, min, max)

@@ -1,5 +1,5 @@
 // What a network leaves open for a few of its events, with all of the others left out.
-part proofs/outline
+part proofs/outline, proofs/outline_complete
 
 import ./minutes { Minutes }
 import ./network { Demand, Event, Network, Schedule, epoch, meets }
@@ -15,6 +15,28 @@ pub fn Gap.demands(self) -> List<Demand> {
 // The first event is the outline's epoch. Each other event has a window, which is its gap from
 // that. A pair of them only has a gap if that's tighter than their two windows already make it.
 pub data Outline { windows: List<Gap>, gaps: List<Gap> }
+
+pub spec fn Gap.allows(self, times: [Int]) -> Bool {
+  @from < times.size and @to < times.size and @min <= times[@to] - times[@from] <= @max
+}
+
+pub spec fn Outline.allows(self, times: [Int]) -> Bool {
+  times.size == @windows.size + 1
+    and (every window in @windows { window.allows(times) })
+    and every gap in @gaps { gap.allows(times) }
+}
+
+// Whether a whole schedule gives these events the chosen times, which are in the same order.
+pub spec fn is_part_of(times: [Int], events: [Event], chosen: [Int]) -> Bool {
+  chosen.size == events.size
+    and every i, event in events { event < times.size and times[event] == chosen[i] }
+}
+
+pub spec fn can_be_at(network: Network, events: [Event], chosen: [Int]) -> Bool {
+  any schedule: Schedule {
+    network.allows(schedule.times) and is_part_of(schedule.times, events, chosen)
+  }
+}
 
 // Whether some workable schedule has `to` just this long after `from`.
 pub spec fn can_be_apart(network: Network, from: Event, to: Event, minutes: Int) -> Bool {
@@ -96,9 +118,26 @@ pub fn of(network: Network, events: [Event]) -> Outline? {
     }
   }
 
+  // Any times that keep to all of it can be had together, and no others can.
+  claim if result is some(found) {
+    every chosen: Schedule {
+      found.allows(chosen.times) == can_be_at(network, events, chosen.times)
+    }
+  }
+
   least = try least_gaps_among(network, events)
   proof least_gaps_are_all_exact(network, events, least)
-  from_least_gaps(least)
+  found = from_least_gaps(least)
+  prove every chosen: Schedule {
+    found.allows(chosen.times) == can_be_at(network, events, chosen.times)
+  } by {
+    least_gaps_say_it_all(network, events, least, chosen.times)
+    prove found.allows(chosen.times) == keeps_to(least, chosen.times) by {
+      outline_keeps_least_gaps(least, found, chosen.times)
+    }
+  }
+
+  found
 }
 
 spec fn is_square(least: [List<Int>]) -> Bool {
@@ -149,21 +188,25 @@ spec fn needs_gap(least: [List<Int>], i: Int, j: Int) -> Bool {
       or least[j][i] > least[j][epoch] + least[epoch][i])
 }
 
+spec fn Outline.is_from(self, least: [List<Int>]) -> Bool {
+  @windows.size == least.size - 1
+    and (every i, window in @windows {
+      window.from == epoch and window.to == i + 1 and window.is_from(least)
+    })
+    and (every gap in @gaps { gap.is_from(least) and needs_gap(least, gap.from, gap.to) })
+    and every i in 1..least.size {
+      every j in i + 1..least.size {
+        if needs_gap(least, i, j) {
+          any gap in @gaps { gap.from == i and gap.to == j }
+        }
+      }
+    }
+}
+
 // This sees nothing of the network but these gaps, so an outline can't tell any more about it.
 fn from_least_gaps(least: [List<Int>]) -> Outline {
   proved require least.size > 0 and is_square(least)
-  claim result.windows.size == least.size - 1 and every i, window in result.windows {
-    window.from == epoch and window.to == i + 1 and window.is_from(least)
-  }
-
-  claim every gap in result.gaps { gap.is_from(least) and needs_gap(least, gap.from, gap.to) }
-  claim every i in 1..least.size {
-    every j in i + 1..least.size {
-      if needs_gap(least, i, j) {
-        any gap in result.gaps { gap.from == i and gap.to == j }
-      }
-    }
-  }
+  claim result.is_from(least)
 
   windows = List.filled_by(least.size - 1, i => gap_between(least, epoch, i + 1))
   var gaps = List<Gap>()

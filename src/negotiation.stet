@@ -1,5 +1,5 @@
 // What the depot's limits and some proposals add up to, and what a neighbor is told about that.
-part conflicts, misfits, offers, proofs/misfits
+part conflicts, misfits, offers, proofs/misfits, proofs/offers
 
 import ./depot { Depot, Handovers }
 import ./minutes { max_minutes }

@@ -75,7 +75,7 @@ pub spec fn Gap.is_exact(self, network: Network, events: [Event]) -> Bool {
   @from < @to < events.size and is_exact(network, events[@from], events[@to], @min, @max)
 }
 
-// Whether two events' gap is listed, or else is exactly what their windows allow.
+// Whether two events' gap is either listed, or exactly what their windows allow, but not both.
 pub spec fn covers(
   network: Network,
   events: [Event],
@@ -83,15 +83,14 @@ pub spec fn covers(
   first: Gap,
   second: Gap,
 ) -> Bool {
-  any gap in gaps { gap.from == first.to and gap.to == second.to }
-    or first.to < second.to < events.size
-      and is_exact(
-        network,
-        events[first.to],
-        events[second.to],
-        second.min - first.max,
-        second.max - first.min,
-      )
+  first.to < second.to < events.size
+    and (any gap in gaps { gap.from == first.to and gap.to == second.to }) != is_exact(
+      network,
+      events[first.to],
+      events[second.to],
+      second.min - first.max,
+      second.max - first.min,
+    )
 }
 
 // Returns none if the network has no workable schedule.
@@ -109,7 +108,7 @@ pub fn of(network: Network, events: [Event]) -> Outline? {
     every gap in found.gaps { gap.from != epoch and gap.is_exact(network, events) }
   }
 
-  // Nothing is lost by leaving a gap out.
+  // A gap is left out just when nothing is lost by that.
   claim if result is some(found) {
     every i in 0..found.windows.size {
       every j in i + 1..found.windows.size {

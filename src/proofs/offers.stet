@@ -1,0 +1,60 @@
+part of negotiation
+
+// The times that a whole schedule gives to these events.
+spec fn times_of(events: [Event], times: [Int]) -> Schedule {
+  Schedule { times: events.map(event => times.get(event) else 0) }
+}
+
+proof fn keeping_to_the_terms_is_enough(
+  whole: Network,
+  handovers: Handovers,
+  open: Outline,
+  offered: [Term],
+) {
+  spec events = [epoch] + handovers.values()
+
+  require every event in events { event < whole.size }
+  require open.windows.size == handovers.size
+  require every chosen: Schedule {
+    open.allows(chosen.times) == outline.can_be_at(whole, events, chosen.times)
+  }
+
+  require offered.size == (open.windows + open.gaps).size
+    and every i, gap in open.windows + open.gaps {
+      gap.from < gap.to < events.size and every schedule: Schedule {
+        if offered[i].holds(handovers, schedule.times) {
+          Range { min: gap.min, max: gap.max }.holds(
+            events[gap.from],
+            events[gap.to],
+            schedule.times,
+          )
+        }
+      }
+    }
+
+  claim every picked: Schedule {
+    if picked.times.size == whole.size
+        and every term in offered { term.holds(handovers, picked.times) } {
+      any schedule: Schedule {
+        whole.allows(schedule.times) and agree_on(handovers, schedule.times, picked.times)
+      }
+    }
+  } by {
+    chosen = times_of(events, picked.times)
+    prove every i, gap in open.windows + open.gaps { gap.allows(chosen.times) } by {
+      prove offered[i].holds(handovers, picked.times)
+    }
+
+    prove open.allows(chosen.times)
+    prove every schedule: Schedule {
+      if whole.allows(schedule.times) and outline.is_part_of(schedule.times, events, chosen.times) {
+        agree_on(handovers, schedule.times, picked.times)
+      }
+    } by {
+      prove schedule.times[events[0]] == picked.times[events[0]]
+      prove every i in 0..handovers.size {
+        schedule.times[events[i + 1]] == picked.times[events[i + 1]]
+      }
+    }
+  }
+}

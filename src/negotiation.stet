@@ -1,12 +1,12 @@
 // What the depot's limits and some proposals add up to, and what a neighbor is told about that.
-part conflicts, misfits, offers, proofs/misfits, proofs/offers
+part conflicts, misfits, offers, proofs/conflicts, proofs/misfits, proofs/offers
 
 import ./depot { Depot, Handovers }
 import ./minutes { max_minutes }
 import ./names { Name }
 import ./network { Demand, Event, Network, Period, Schedule, epoch, meets }
 import ./outline { Gap, Outline }
-import ./terms { Range, Term }
+import ./terms { Leg, Range, Term }
 
 pub data Proposal { neighbor: Text, id: Name, terms: List<Term> }
 

@@ -60,6 +60,34 @@ pub spec fn Range.holds(self, from: Event, to: Event, times: [Int]) -> Bool {
     and (if @max is some(most) { is_timed and times[to] - times[from] <= most } else { true })
 }
 
+// One end of a term, in words: `to` comes at least `min` minutes after `from`. None is the epoch.
+pub spec data Leg { from: Text?, to: Text?, min: Int }
+
+// There's one for each end that isn't open.
+pub spec fn Term.legs(self) -> [Leg] {
+  match self {
+    :window(event, range) => range.legs(none, event)
+    :gap(from, to, range) => range.legs(from, to)
+  }
+}
+
+spec fn Range.legs(self, from: Text?, to: Text?) -> [Leg] {
+  (if @min is some(least) { [Leg { from, to, min: least }] } else { [] })
+    + if @max is some(most) { [Leg { from: to, to: from, min: -most }] } else { [] }
+}
+
+pub spec fn event_named(name: Text?, events: Map<Text, Event>) -> Event? {
+  if name is some(text) { events.get(text) } else { epoch }
+}
+
+pub spec fn Term.makes(self, demand: Demand, events: Map<Text, Event>) -> Bool {
+  any leg in @legs() {
+    event_named(leg.from, events) == demand.from
+      and event_named(leg.to, events) == demand.to
+      and leg.min == demand.min
+  }
+}
+
 // Returns none if the term names an event that isn't one of these.
 pub fn Term.demands(self, events: Map<Text, Event>) -> List<Demand>? {
   claim (result is not none) == @only_names(events)
@@ -67,6 +95,10 @@ pub fn Term.demands(self, events: Map<Text, Event>) -> List<Demand>? {
     every schedule: Schedule {
       @holds(events, schedule.times) == every demand in demands { meets(schedule.times, demand) }
     }
+  }
+
+  claim if result is some(demands) {
+    every demand in demands { @makes(demand, events) }
   }
 
   match self {
@@ -85,8 +117,18 @@ pub fn all_demands(terms: [Term], events: Map<Text, Event>) -> List<Demand>? {
     }
   }
 
+  claim if result is some(found) {
+    every demand in found {
+      any term in terms { term.makes(demand, events) }
+    }
+  }
+
   var found = List<Demand>()
   for at, term in terms {
+    invariant every demand in found {
+      any maker in terms { maker.makes(demand, events) }
+    }
+
     invariant every schedule: Schedule {
       (every done in terms[..at] { done.holds(events, schedule.times) })
         == every demand in found { meets(schedule.times, demand) }

@@ -39,38 +39,64 @@ spec fn is_implied(term: Term, handovers: Handovers, depot: Depot, proposals: [P
 // Explains to a neighbor why its latest proposal made these unworkable. The loop that was found in
 // the whole network may pass through crews' events and other neighbors' proposals. So this finds
 // another, between the neighbor's own demands and what it would be offered if it had made none.
-pub fn conflict(depot: Depot, proposals: [Proposal], neighbor: Str) -> Conflict {
+// Returns none if they're workable after all.
+pub fn conflict(depot: Depot, proposals: [Proposal], neighbor: Str) -> Conflict? {
   spec shared = depot.shared_with(neighbor)
-  claim result.is_closed_loop()
-  claim every step in result.steps { step.term.only_names(shared) }
+
+  // Nothing that's hidden is ever needed to explain a refusal.
+  claim (result is none) == can_honor(depot, proposals)
+
+  claim if result is some(found) { found.is_closed_loop() }
+  claim if result is some(found) {
+    every step in found.steps { step.term.only_names(shared) }
+  }
 
   // Each step is true of the source that it names.
-  claim every step in result.steps {
-    if step.proposal is none {
-      is_implied(step.term, shared, depot, proposals.filter(other => other.neighbor != neighbor))
-    } else {
-      step.is_from(proposals.filter(proposal => proposal.neighbor == neighbor))
+  claim if result is some(found) {
+    every step in found.steps {
+      if step.proposal is none {
+        is_implied(step.term, shared, depot, proposals.filter(other => other.neighbor != neighbor))
+      } else {
+        step.is_from(proposals.filter(proposal => proposal.neighbor == neighbor))
+      }
     }
   }
 
   // There are no times at which all of the steps hold.
-  claim every schedule: Schedule {
-    any step in result.steps { not step.term.holds(shared, schedule.times) }
-  } by {
-    a_closed_loop_cannot_hold(result, shared, schedule.times)
+  claim if result is some(found) {
+    every schedule: Schedule {
+      any step in found.steps { not step.term.holds(shared, schedule.times) }
+    }
   }
 
   handovers = depot.shared_with(neighbor)
   own = proposals.filter(proposal => proposal.neighbor == neighbor)
   others = proposals.filter(proposal => proposal.neighbor != neighbor)
   open = outline_of(depot, others, handovers)
-  found = explain(handovers.keys(), open, own)
+  prove every chosen: Schedule {
+    open.allows(chosen.times) == leaves_open(depot, others, neighbor, chosen.times)
+  }
+
+  proof workable_if_own_suit_the_rest(depot, proposals, neighbor, numbered(handovers.keys()))
+  found = try explain(handovers.keys(), open, own)
   prove every step in found.steps {
     if step.proposal is none { is_implied(step.term, handovers, depot, others) }
   } by {
     outline_implies(step.term, depot, others, handovers, open)
   }
 
+  prove every schedule: Schedule {
+    any step in found.steps { not step.term.holds(handovers, schedule.times) }
+  } by {
+    a_closed_loop_cannot_hold(found, handovers, schedule.times)
+  }
+
+  // This step only makes the proof quicker.
+  prove every step in found.steps { step.term.only_names(handovers) } by {
+    names_are_handovers(step.term, handovers, numbered(handovers.keys()))
+  }
+
+  proof a_true_loop_leaves_no_schedule(found, depot, proposals, neighbor)
   found
 }
 
@@ -85,17 +111,35 @@ spec fn is_in_outline(term: Term, names: [Text], open: Outline) -> Bool {
   }
 }
 
+spec fn suits(proposals: [Proposal], events: Map<Text, Event>, times: [Int]) -> Bool {
+  every proposal in proposals {
+    every term in proposal.terms { term.holds(events, times) }
+  }
+}
+
 spec fn leg_for(names: [Text], from: Int, to: Int, min: Int) -> Leg {
   Leg { from: names.get(from - 1), to: names.get(to - 1), min }
 }
 
 // There may be several loops, and which one is found depends on every event and limit that's
 // searched. So this is given only what the neighbor may know, and not even the depot's period.
-fn explain(names: [Text], open: Outline, own: [Proposal]) -> Conflict {
-  claim result.is_closed_loop()
-  claim every step in result.steps { step.term.only_names(numbered(names)) }
-  claim every step in result.steps {
-    if step.proposal is none { is_in_outline(step.term, names, open) } else { step.is_from(own) }
+fn explain(names: [Text], open: Outline, own: [Proposal]) -> Conflict? {
+  proved require open.windows.size == names.size
+  claim if result is none {
+    any chosen: Schedule {
+      open.allows(chosen.times) and suits(own, numbered(names), chosen.times)
+    }
+  }
+
+  claim if result is some(found) {
+    found.is_closed_loop() and every step in found.steps {
+      step.term.only_names(numbered(names))
+        and if step.proposal is none {
+          is_in_outline(step.term, names, open)
+        } else {
+          step.is_from(own)
+        }
+    }
   }
 
   var visible = Network(names.size, all_time)
@@ -106,7 +150,14 @@ fn explain(names: [Text], open: Outline, own: [Proposal]) -> Conflict {
   var sources = Map<Demand, Name?>()
   for demand in ours { sources[demand] = none }
   events = numbered(names)
-  for proposal in own {
+  for at, proposal in own {
+    invariant visible.size == names.size + 1
+    invariant every chosen: Schedule {
+      if visible.allows(chosen.times) {
+        open.allows(chosen.times) and suits(own[..at], events, chosen.times)
+      }
+    }
+
     invariant every demand, source in sources { is_source(source, demand, ours, own, events) }
 
     demands =
@@ -119,7 +170,7 @@ fn explain(names: [Text], open: Outline, own: [Proposal]) -> Conflict {
     }
   }
 
-  :impossible(chain) = visible.solve() else panic("an outline is exact, so it conflicts too")
+  :impossible(chain) = visible.solve() else return none
   steps = chain.map(demand => Step {
     proposal: sources.get(demand) else panic("every demand has a source"),
     term: term_for_demand(names, demand),
@@ -128,9 +179,13 @@ fn explain(names: [Text], open: Outline, own: [Proposal]) -> Conflict {
   Conflict { steps, shortfall: chain.sum(demand => demand.min) }
 }
 
+spec fn is_numbering(events: Map<Text, Event>, names: [Text]) -> Bool {
+  (every name, event in events { 1 <= event <= names.size and names[event - 1] == name })
+    and every name in names { events.has(name) }
+}
+
 fn numbered(names: [Text]) -> Map<Text, Event> {
-  claim every name, event in result { 1 <= event <= names.size and names[event - 1] == name }
-  claim every name in names { result.has(name) }
+  claim is_numbering(result, names)
 
   var events = Map<Text, Event>()
   for at, name in names { events[name] = at + 1 }

@@ -27,6 +27,15 @@ pub spec fn can_honor(depot: Depot, proposals: [Proposal]) -> Bool {
   any schedule: Schedule { honors(depot, proposals, schedule.times) }
 }
 
+// Whether some such schedule has the chosen times, which are for the epoch and then each of the
+// neighbor's handovers. All of these choices together are the freedom that the neighbor is left.
+pub spec fn leaves_open(depot: Depot, proposals: [Proposal], neighbor: Str, chosen: [Int]) -> Bool {
+  any schedule: Schedule {
+    honors(depot, proposals, schedule.times)
+      and outline.is_part_of(schedule.times, [epoch] + depot.shared_with(neighbor).values(), chosen)
+  }
+}
+
 pub proof fn fewer_can_be_honored(depot: Depot, proposals: [Proposal], fewer: [Proposal]) {
   require can_honor(depot, proposals) and every proposal in fewer { proposals.has(proposal) }
   claim can_honor(depot, fewer)

@@ -39,7 +39,7 @@ test "a proposal can only name its neighbor's handovers" {
 fn conflict_for(neighbor: Str, proposals: [Proposal]) -> List<Text> {
   depot = depot_file.parse(central)
   expect not is_workable(depot, proposals)
-  found = conflict(depot, proposals, neighbor)
+  found = conflict(depot, proposals, neighbor) else panic("no loop")
   ["{found.shortfall}"]
     + found.steps.map(step => "{step.proposal else "ours"} {step.term.format()}")
 }
@@ -60,6 +60,11 @@ test "a loop shows another neighbor's proposal as the depot's demand" {
   late = proposal("north", "late", "window t101 2027-03-01T07:46Z *")
   expect conflict_for("north", [early, late])
     == ["1", "late window t101 2027-03-01T07:46Z *", "ours window t101 * 2027-03-01T07:45Z"]
+}
+
+test "workable proposals have no loop" {
+  late = proposal("north", "late", "window t101 2027-03-01T09:00Z *")
+  expect conflict(depot_file.parse(central), [late], "north") is none
 }
 
 test "a proposal can conflict with itself" {
@@ -84,6 +89,7 @@ test "the most extreme times and gaps are explained" {
 // Returns what North is told when its only proposal is refused by a depot with these lines.
 fn refusal_by(lines: [Str], text: Str) -> Conflict {
   conflict(depot_file.parse(lines.join("\n")), [proposal("north", "p", text)], "north")
+    else panic("no loop")
 }
 
 const three_handovers = "handover a north\nhandover b north\nhandover c north"

@@ -81,7 +81,8 @@ fn propose(depot: Depot, proposal: Proposal) -> Text {
   match change(state => state.propose(depot, proposal)) {
     :accepted(standing) => reply_with_offer(depot, standing, proposal.neighbor)
     :impossible(proposals) => in_background(() => {
-      protocol.refusal(negotiation.conflict(depot, proposals, proposal.neighbor))
+      conflict = negotiation.conflict(depot, proposals, proposal.neighbor)
+      protocol.refusal(conflict else panic("proposals that can't be honored always have a loop"))
     })
     :not_shared => fail Rejection.unshared
     :over_quota => fail Rejection.quota

@@ -62,3 +62,109 @@ proof fn legs_add_up(steps: [Step], events: Map<Text, Event>, times: [Int], coun
 
   if count > 1 { legs_add_up(steps, events, times, count - 1) }
 }
+
+proof fn names_are_handovers(term: Term, handovers: Handovers, events: Map<Text, Event>) {
+  require is_numbering(events, handovers.keys()) and term.only_names(events)
+  claim term.only_names(handovers)
+}
+
+// A term means the same whether its handovers have the depot's numbers or an outline's.
+proof fn either_numbering_will_do(
+  term: Term,
+  handovers: Handovers,
+  events: Map<Text, Event>,
+  times: [Int],
+  chosen: [Int],
+) {
+  require is_numbering(events, handovers.keys())
+  require outline.is_part_of(times, [epoch] + handovers.values(), chosen)
+  claim term.holds(handovers, times) == term.holds(events, chosen)
+
+  known = [epoch] + handovers.values()
+  prove known[0] == epoch
+  prove every name, event in events { handovers.get(name) == known[event] }
+  prove every name, _ in handovers { events.has(name) }
+}
+
+// The freedom that all of the proposals leave is what the others' leave, narrowed by the
+// neighbor's.
+proof fn own_narrow_the_rest(
+  depot: Depot,
+  proposals: [Proposal],
+  neighbor: Str,
+  events: Map<Text, Event>,
+  chosen: [Int],
+) {
+  spec handovers = depot.shared_with(neighbor)
+  spec own = proposals.filter(proposal => proposal.neighbor == neighbor)
+  spec others = proposals.filter(proposal => proposal.neighbor != neighbor)
+
+  require is_numbering(events, handovers.keys())
+
+  claim leaves_open(depot, proposals, neighbor, chosen)
+    == (leaves_open(depot, others, neighbor, chosen) and suits(own, events, chosen))
+
+  prove every schedule: Schedule {
+    if outline.is_part_of(schedule.times, [epoch] + handovers.values(), chosen) {
+      honors(depot, proposals, schedule.times)
+        == (honors(depot, others, schedule.times) and suits(own, events, chosen))
+    }
+  } by {
+    prove every proposal in own {
+      every term in proposal.terms {
+        term.holds(handovers, schedule.times) == term.holds(events, chosen)
+      }
+    } by {
+      either_numbering_will_do(term, handovers, events, schedule.times, chosen)
+    }
+  }
+}
+
+proof fn workable_if_own_suit_the_rest(
+  depot: Depot,
+  proposals: [Proposal],
+  neighbor: Str,
+  events: Map<Text, Event>,
+) {
+  spec own = proposals.filter(proposal => proposal.neighbor == neighbor)
+  spec others = proposals.filter(proposal => proposal.neighbor != neighbor)
+
+  require is_numbering(events, depot.shared_with(neighbor).keys())
+
+  claim every chosen: Schedule {
+    if leaves_open(depot, others, neighbor, chosen.times) and suits(own, events, chosen.times) {
+      can_honor(depot, proposals)
+    }
+  } by {
+    own_narrow_the_rest(depot, proposals, neighbor, events, chosen.times)
+  }
+}
+
+proof fn a_true_loop_leaves_no_schedule(
+  found: Conflict,
+  depot: Depot,
+  proposals: [Proposal],
+  neighbor: Str,
+) {
+  spec handovers = depot.shared_with(neighbor)
+  spec own = proposals.filter(proposal => proposal.neighbor == neighbor)
+  spec others = proposals.filter(proposal => proposal.neighbor != neighbor)
+
+  require found.is_closed_loop() and every step in found.steps {
+    if step.proposal is none {
+      is_implied(step.term, handovers, depot, others)
+    } else {
+      step.is_from(own)
+    }
+  }
+
+  claim not can_honor(depot, proposals)
+
+  prove every schedule: Schedule { not honors(depot, proposals, schedule.times) } by {
+    a_closed_loop_cannot_hold(found, handovers, schedule.times)
+    if honors(depot, proposals, schedule.times) {
+      prove honors(depot, others, schedule.times)
+      prove every step in found.steps { step.term.holds(handovers, schedule.times) }
+    }
+  }
+}

@@ -1,5 +1,12 @@
 // What the depot's limits and some proposals add up to, and what a neighbor is told about that.
-part conflicts, misfits, offers, proofs/conflicts, proofs/misfits, proofs/offers
+part conflicts
+part misfits
+part offers
+part privacy
+part proofs/conflicts
+part proofs/misfits
+part proofs/offers
+part proofs/privacy
 
 import ./depot { Depot, Handovers }
 import ./minutes { max_minutes }

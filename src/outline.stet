@@ -32,6 +32,11 @@ pub spec fn is_part_of(times: [Int], events: [Event], chosen: [Int]) -> Bool {
     and every i, event in events { event < times.size and times[event] == chosen[i] }
 }
 
+// The times that a whole schedule gives to these events.
+pub spec fn times_of(events: [Event], times: [Int]) -> Schedule {
+  Schedule { times: events.map(event => times.get(event) else 0) }
+}
+
 pub spec fn can_be_at(network: Network, events: [Event], chosen: [Int]) -> Bool {
   any schedule: Schedule {
     network.allows(schedule.times) and is_part_of(schedule.times, events, chosen)
@@ -137,6 +142,25 @@ pub fn of(network: Network, events: [Event]) -> Outline? {
   }
 
   found
+}
+
+// Two networks that leave their events the same choices of times have the same outline.
+pub proof fn shows_only_the_freedom(a: Network, in_a: [Event], b: Network, in_b: [Event]) {
+  require in_a.size == in_b.size > 0
+  require (every event in in_a { event < a.size }) and every event in in_b { event < b.size }
+  require every chosen: Schedule {
+    can_be_at(a, in_a, chosen.times) == can_be_at(b, in_b, chosen.times)
+  }
+
+  claim if of(a, in_a) returns some(first) {
+    if of(b, in_b) returns some(second) { first == second }
+  }
+
+  if least_gaps_among(a, in_a) returns some(least_a) {
+    if least_gaps_among(b, in_b) returns some(least_b) {
+      least_gaps_match(a, in_a, least_a, b, in_b, least_b)
+    }
+  }
 }
 
 spec fn is_square(least: [List<Int>]) -> Bool {

@@ -1,10 +1,5 @@
 part of negotiation
 
-// The times that a whole schedule gives to these events.
-spec fn times_of(events: [Event], times: [Int]) -> Schedule {
-  Schedule { times: events.map(event => times.get(event) else 0) }
-}
-
 proof fn keeping_to_the_terms_is_enough(
   whole: Network,
   handovers: Handovers,
@@ -40,7 +35,7 @@ proof fn keeping_to_the_terms_is_enough(
       }
     }
   } by {
-    chosen = times_of(events, picked.times)
+    chosen = outline.times_of(events, picked.times)
     prove every i, gap in open.windows + open.gaps { gap.allows(chosen.times) } by {
       prove offered[i].holds(handovers, picked.times)
     }

@@ -157,3 +157,57 @@ proof fn can_reach_the_first(
     }
   }
 }
+
+proof fn least_gaps_match(
+  a: Network,
+  in_a: [Event],
+  least_a: [List<Int>],
+  b: Network,
+  in_b: [Event],
+  least_b: [List<Int>],
+) {
+  require in_a.size == in_b.size and are_least(a, in_a, least_a) and are_least(b, in_b, least_b)
+  require every chosen: Schedule {
+    can_be_at(a, in_a, chosen.times) == can_be_at(b, in_b, chosen.times)
+  }
+
+  claim least_a == least_b
+
+  prove every i in 0..in_a.size {
+    every j in 0..in_a.size { least_a[i][j] == least_b[i][j] }
+  } by {
+    gap_carries_over(a, in_a, b, in_b, i, j, least_a[i][j])
+    gap_carries_over(b, in_b, a, in_a, i, j, least_b[i][j])
+  }
+
+  prove every i in 0..in_a.size { least_a[i] == least_b[i] }
+}
+
+proof fn gap_carries_over(
+  a: Network,
+  in_a: [Event],
+  b: Network,
+  in_b: [Event],
+  i: Int,
+  j: Int,
+  minutes: Int,
+) {
+  require in_a.size == in_b.size and 0 <= i < in_a.size and 0 <= j < in_a.size
+  require every event in in_a { event < a.size }
+  require every chosen: Schedule {
+    can_be_at(a, in_a, chosen.times) == can_be_at(b, in_b, chosen.times)
+  }
+
+  require can_be_apart(a, in_a[i], in_a[j], minutes)
+  claim can_be_apart(b, in_b[i], in_b[j], minutes)
+
+  prove every schedule: Schedule {
+    if a.allows(schedule.times) and schedule.times[in_a[j]] - schedule.times[in_a[i]] == minutes {
+      can_be_apart(b, in_b[i], in_b[j], minutes)
+    }
+  } by {
+    chosen = times_of(in_a, schedule.times)
+    prove is_part_of(schedule.times, in_a, chosen.times)
+    prove can_be_at(b, in_b, chosen.times)
+  }
+}

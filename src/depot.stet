@@ -1,10 +1,17 @@
 // A depot's own limits, and the handovers that it shares with each neighbor. Its other events are
 // only numbers here, since their names are dropped once the depot's file has been read.
-import ./network { Event, Network }
+import ./network { Event, Network, epoch }
 
 // The handovers that one neighbor may name and hear about, in the order of the depot's file.
 pub type Handovers = Map<Text, Event>
 
 pub data Depot { limits: Network, handovers: Map<Text, Handovers> }
+
+// Whether its limits can all hold, and each handover is one of its events.
+pub spec fn Depot.is_sound(self) -> Bool {
+  @limits.is_possible() and every _, shared in @handovers {
+    every _, event in shared { epoch < event < @limits.size }
+  }
+}
 
 pub fn Depot.shared_with(self, neighbor: Str) -> Handovers { @handovers.get(neighbor) else Map() }

@@ -33,9 +33,12 @@ type Draft {
   demands: List<Demand> = [],
   demand_lines: Map<Demand, Int> = Map(),
 }
+  claim every _, shared in @handovers {
+    every _, event in shared { 1 <= event <= @events.size }
+  }
 
 pub fn parse(text: Str) -> Depot {
-  claim if succeeds { result.limits.is_possible() }
+  claim if succeeds { result.is_sound() }
 
   var period: Period? = none, draft = Draft {}
   for index, line in text.lines() {
@@ -93,7 +96,7 @@ fn Draft.declare(edit self, name: Str) -> Event {
 }
 
 fn Draft.finish(self, period: Period) -> Depot {
-  claim if succeeds { result.limits.is_possible() }
+  claim if succeeds { result.is_sound() }
 
   for name, line in @handover_lines {
     if @names_crew(name) { fail Mistake { lines: [line], problem: :names_crew } }

@@ -43,6 +43,12 @@ pub spec fn leaves_open(depot: Depot, proposals: [Proposal], neighbor: Str, chos
   }
 }
 
+// These proposals with one more, which replaces any that its neighbor had with that id.
+pub spec fn put_in(proposals: [Proposal], proposal: Proposal) -> [Proposal] {
+  proposals.filter(other => other.neighbor != proposal.neighbor or other.id != proposal.id)
+    + [proposal]
+}
+
 pub proof fn fewer_can_be_honored(depot: Depot, proposals: [Proposal], fewer: [Proposal]) {
   require can_honor(depot, proposals) and every proposal in fewer { proposals.has(proposal) }
   claim can_honor(depot, fewer)

@@ -71,3 +71,45 @@ pub proof fn a_refusal_shows_only_the_freedom(
     neighbor,
   )
 }
+
+// The neighbor's own proposals narrow two such depots in the same way.
+pub proof fn alike_depots_leave_same_freedom(
+  a: Depot,
+  at_a: [Proposal],
+  b: Depot,
+  at_b: [Proposal],
+  neighbor: Str,
+) {
+  require a.is_sound() and b.is_sound() and look_alike(a, at_a, b, at_b, neighbor)
+  claim leave_same_freedom(a, at_a, b, at_b, neighbor)
+  claim can_honor(a, at_a) == can_honor(b, at_b)
+
+  prove every chosen: Schedule {
+    leaves_open(a, at_a, neighbor, chosen.times) == leaves_open(b, at_b, neighbor, chosen.times)
+  } by {
+    choice_carries_over(a, at_a, b, at_b, neighbor, chosen.times)
+    choice_carries_over(b, at_b, a, at_a, neighbor, chosen.times)
+  }
+
+  a_schedule_leaves_a_choice(a, at_a, neighbor)
+  a_schedule_leaves_a_choice(b, at_b, neighbor)
+}
+
+// Two such depots still look alike when the neighbor's proposals change in the same way at both.
+pub proof fn alike_depots_stay_alike(
+  a: Depot,
+  at_a: [Proposal],
+  b: Depot,
+  at_b: [Proposal],
+  proposal: Proposal,
+) {
+  spec neighbor = proposal.neighbor
+
+  require look_alike(a, at_a, b, at_b, neighbor)
+
+  claim look_alike(a, put_in(at_a, proposal), b, put_in(at_b, proposal), neighbor)
+  claim proposal.is_shared(a) == proposal.is_shared(b)
+
+  putting_in_touches_only_own(at_a, proposal)
+  putting_in_touches_only_own(at_b, proposal)
+}

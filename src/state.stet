@@ -1,5 +1,7 @@
 // The saved data, which is just the standing proposals. Nothing that's worked out from them is
 // kept, so a proposal that's gone leaves no trace.
+part histories
+
 import server/saved_state
 import server/store
 import ./depot { Depot }
@@ -69,6 +71,7 @@ pub fn State.propose(edit self, depot: Depot, proposal: Proposal) -> Verdict {
     @stands(proposal) and negotiation.can_honor(depot, @standing())
   }
 
+  claim if result is :accepted(judged) { negotiation.can_honor(depot, judged) }
   claim if result is :impossible(judged) { not negotiation.can_honor(depot, judged) }
   claim if result is :accepted(judged) | :impossible(judged) {
     every other: Proposal {
@@ -77,6 +80,10 @@ pub fn State.propose(edit self, depot: Depot, proposal: Proposal) -> Verdict {
           or ((old self).stands(other)
             and (other.neighbor, other.id) != (proposal.neighbor, proposal.id)))
     }
+  }
+
+  claim if result is :accepted(judged) | :impossible(judged) {
+    judged == negotiation.put_in((old self).standing(), proposal)
   }
 
   claim (result is :not_shared) == not proposal.is_shared(depot)
@@ -127,27 +134,4 @@ pub fn State.drop(edit self, proposals: [Proposal]) {
   }
 
   for proposal in proposals { @proposals.remove((proposal.neighbor, proposal.id)) }
-}
-
-// Whatever was saved, dropping the misfits leaves just the other proposals, which are workable. So
-// the next start finds no misfits. Nothing calls this. It's here for its proof.
-pub fn dropping_misfits_mends_the_schedule(edit state: State, depot: Depot) -> ProofOnly<Bool> {
-  claim result
-
-  before = state.standing()
-  misfits = negotiation.misfits(depot, before)
-  state.drop(misfits)
-  after = state.standing()
-  spec rest = negotiation.without(before, misfits)
-  prove every proposal in after { rest.has(proposal) }
-  proof if depot.limits.is_possible() { negotiation.fewer_can_be_honored(depot, rest, after) }
-  next_misfits = negotiation.misfits(depot, after)
-  proof_only(
-    (every proposal: Proposal { after.has(proposal) == rest.has(proposal) })
-      and if depot.limits.is_possible() {
-        negotiation.can_honor(depot, after) and next_misfits.is_empty()
-      } else {
-        true
-      }
-  )
 }

@@ -25,6 +25,22 @@ pub fn dropping_misfits_mends_the_schedule(edit state: State, depot: Depot) -> P
   )
 }
 
+pub fn withdrawing_keeps_the_schedule_possible(
+  edit state: State,
+  depot: Depot,
+  neighbor: Str,
+  id: Name,
+) -> Bool {
+  claim result
+
+  before = state.standing()
+  if not negotiation.is_workable(depot, before) { return true }
+  _ = state.withdraw(neighbor, id)
+  after = state.standing()
+  proof negotiation.fewer_can_be_honored(depot, before, after)
+  negotiation.is_workable(depot, after)
+}
+
 // Two depots that look alike to a neighbor answer its proposal alike, whatever their crews and
 // their other neighbors are doing.
 pub fn proposing_shows_only_the_freedom(
@@ -73,6 +89,75 @@ pub fn proposing_shows_only_the_freedom(
   }
 
   proof_only(is_same or not are_alike)
+}
+
+// They answer its withdrawal alike too.
+pub fn withdrawing_shows_only_the_freedom(
+  edit at_a: State,
+  a: Depot,
+  edit at_b: State,
+  b: Depot,
+  neighbor: Str,
+  id: Name,
+) -> ProofOnly<Bool> {
+  claim result
+
+  (before_a, before_b) = (at_a.standing(), at_b.standing())
+  spec are_alike =
+    a.is_sound() and b.is_sound() and negotiation.look_alike(a, before_a, b, before_b, neighbor)
+  proof has_key_if_listed(at_a, neighbor, id, before_a)
+  proof has_key_if_listed(at_b, neighbor, id, before_b)
+  is_same = match (at_a.withdraw(neighbor, id), at_b.withdraw(neighbor, id)) {
+    (some(first), some(second)) => {
+      proof if are_alike {
+        (left_a, left_b) = (
+          negotiation.take_out(before_a, neighbor, id),
+          negotiation.take_out(before_b, neighbor, id),
+        )
+        negotiation.alike_depots_stay_alike_without(a, before_a, b, before_b, neighbor, id)
+        negotiation.alike_depots_leave_same_freedom(a, left_a, b, left_b, neighbor)
+        negotiation.same_proposals_leave_same_freedom(a, first, left_a, neighbor)
+        negotiation.same_proposals_leave_same_freedom(b, second, left_b, neighbor)
+        negotiation.an_offer_shows_only_the_freedom(a, first, b, second, neighbor)
+      }
+
+      negotiation.offer(a, first, neighbor) == negotiation.offer(b, second, neighbor)
+    }
+    (none, none) => true
+    else => false
+  }
+
+  proof_only(is_same or not are_alike)
+}
+
+// Once a new proposal has been made and withdrawn, every neighbor gets the offer that it got
+// before.
+pub fn withdrawing_restores_every_offer(
+  edit state: State,
+  depot: Depot,
+  proposal: Proposal,
+  asker: Str,
+) -> Bool {
+  claim result
+
+  if state.proposals.has((proposal.neighbor, proposal.id)) { return true }
+  before = state.standing()
+  _ = state.propose(depot, proposal)
+  _ = state.withdraw(proposal.neighbor, proposal.id)
+  after = state.standing()
+  proof negotiation.same_proposals_leave_same_freedom(depot, before, after, asker)
+  proof negotiation.an_offer_shows_only_the_freedom(depot, before, depot, after, asker)
+  negotiation.offer(depot, before, asker) == negotiation.offer(depot, after, asker)
+}
+
+proof fn has_key_if_listed(state: State, neighbor: Str, id: Name, standing: [Proposal]) {
+  require every proposal: Proposal { standing.has(proposal) == state.stands(proposal) }
+  claim state.proposals.has((neighbor, id))
+    == any own in standing.filter(other => other.neighbor == neighbor) { own.id == id }
+
+  if state.proposals.get((neighbor, id)) is some(terms) {
+    prove standing.has(Proposal { neighbor, id, terms })
+  }
 }
 
 proof fn quota_counts_only_own(standing: [Proposal], proposal: Proposal) {

@@ -43,10 +43,13 @@ pub spec fn leaves_open(depot: Depot, proposals: [Proposal], neighbor: Str, chos
   }
 }
 
+pub spec fn take_out(proposals: [Proposal], neighbor: Str, id: Name) -> [Proposal] {
+  proposals.filter(other => other.neighbor != neighbor or other.id != id)
+}
+
 // These proposals with one more, which replaces any that its neighbor had with that id.
 pub spec fn put_in(proposals: [Proposal], proposal: Proposal) -> [Proposal] {
-  proposals.filter(other => other.neighbor != proposal.neighbor or other.id != proposal.id)
-    + [proposal]
+  take_out(proposals, proposal.neighbor, proposal.id) + [proposal]
 }
 
 pub proof fn fewer_can_be_honored(depot: Depot, proposals: [Proposal], fewer: [Proposal]) {

@@ -113,3 +113,34 @@ pub proof fn alike_depots_stay_alike(
   putting_in_touches_only_own(at_a, proposal)
   putting_in_touches_only_own(at_b, proposal)
 }
+
+pub proof fn alike_depots_stay_alike_without(
+  a: Depot,
+  at_a: [Proposal],
+  b: Depot,
+  at_b: [Proposal],
+  neighbor: Str,
+  id: Name,
+) {
+  require look_alike(a, at_a, b, at_b, neighbor)
+  claim look_alike(a, take_out(at_a, neighbor, id), b, take_out(at_b, neighbor, id), neighbor)
+
+  taking_out_touches_only_own(at_a, neighbor, id)
+  taking_out_touches_only_own(at_b, neighbor, id)
+}
+
+// The order of the proposals makes no difference to the freedom that they leave.
+pub proof fn same_proposals_leave_same_freedom(
+  depot: Depot,
+  first: [Proposal],
+  second: [Proposal],
+  neighbor: Str,
+) {
+  require (every proposal in first { second.has(proposal) })
+    and every proposal in second { first.has(proposal) }
+  claim leave_same_freedom(depot, first, depot, second, neighbor)
+
+  prove every schedule: Schedule {
+    honors(depot, first, schedule.times) == honors(depot, second, schedule.times)
+  }
+}

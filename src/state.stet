@@ -118,6 +118,13 @@ pub fn State.withdraw(edit self, neighbor: Str, id: Name) -> List<Proposal>? {
     (other.0 == neighbor and other.1 == id) or @proposals.get(other) == (old @proposals).get(other)
   }
 
+  claim if result is some(left) {
+    every other: Proposal {
+      left.has(other)
+        == ((old self).stands(other) and (other.neighbor != neighbor or other.id != id))
+    }
+  }
+
   if not @proposals.has((neighbor, id)) { return none }
   @proposals.remove((neighbor, id))
   @standing()

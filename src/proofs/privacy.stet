@@ -94,7 +94,16 @@ proof fn putting_in_touches_only_own(proposals: [Proposal], proposal: Proposal) 
   claim put_in(proposals, proposal).filter(other => other.neighbor == neighbor)
     == put_in(proposals.filter(other => other.neighbor == neighbor), proposal)
 
+  taking_out_touches_only_own(proposals, neighbor, proposal.id)
+}
+
+proof fn taking_out_touches_only_own(proposals: [Proposal], neighbor: Str, id: Name) {
+  claim take_out(proposals, neighbor, id).filter(other => other.neighbor != neighbor)
+    == proposals.filter(other => other.neighbor != neighbor)
+  claim take_out(proposals, neighbor, id).filter(other => other.neighbor == neighbor)
+    == take_out(proposals.filter(other => other.neighbor == neighbor), neighbor, id)
+
   if proposals.size > 0 {
-    putting_in_touches_only_own(proposals[..proposals.size - 1], proposal)
+    taking_out_touches_only_own(proposals[..proposals.size - 1], neighbor, id)
   }
 }

@@ -14,9 +14,17 @@ import server/rules
 import server/saved_state
 import ./depot { Depot }
 import ./depot_file
-import ./negotiation
-import ./state { database }
+import ./negotiation { Proposal }
+import ./state { database, State }
 import ./talk
+
+// No neighbor is served until the saved proposals have been checked. Only that check and a
+// signed-in neighbor's request can change them.
+claim before serve(_, _, _, _) { check_saved_proposals returned _ }
+claim never uses State.drop except [check_saved_proposals]
+claim never uses State.propose except [talk.respond]
+claim never uses State.withdraw except [talk.respond]
+claim never uses talk.respond except [talk.handle_connection]
 
 data Options is cli.Cli {
   depot: cli.File,      // the depot's own limits
@@ -42,6 +50,14 @@ fn load_identity(options: Options) -> tls.Identity? {
 // The depot's file may have changed since the saved proposals were accepted. They're promises, so
 // only the operator can decide to break one.
 fn check_saved_proposals(depot: Depot, may_drop: Bool) {
+  claim before drop_misfits(dropped) {
+    may_drop and last negotiation.misfits returned found and found == dropped
+  }
+
+  claim if succeeds {
+    last negotiation.misfits returned found and (found.is_empty() or drop_misfits returned _)
+  }
+
   misfits = negotiation.misfits(depot, database.state().standing())
   if misfits.is_empty() { return }
   for misfit in misfits {
@@ -54,6 +70,12 @@ fn check_saved_proposals(depot: Depot, may_drop: Bool) {
       "change its limits to fit those proposals, or pass --drop-misfits",
     )
   }
+
+  drop_misfits(misfits)
+}
+
+fn drop_misfits(misfits: [Proposal]) {
+  claim before State.drop(_, dropped) { dropped == misfits }
 
   database.change(rules.no_caller(), (state, _) => state.drop(misfits))
   Log.line("dropped {misfits.size} of the saved proposals")

@@ -28,6 +28,8 @@ pub fn handle_connection(
   tokens: config.Tokens,
   depot: Depot,
 ) {
+  claim before respond(_, caller, _) { last sign_in returned name and name == caller }
+
   neighbor = sign_in(edit connection, tokens) catch Rejection(reason) {
     return connection.send(protocol.rejected(reason))
   }
@@ -48,6 +50,12 @@ pub fn handle_connection(
 
 // Returns the neighbor's name.
 fn sign_in(edit connection: listener.Connection, tokens: config.Tokens) -> Text {
+  claim if succeeds {
+    last auth_throttle.verify_token_text returned answer
+      and answer is :valid(name)
+      and name == result
+  }
+
   connection.mark_idle()
   line = connection.read_line(max_hello_size)
   token = protocol.parse_hello(line) else fail Rejection.denied
@@ -66,6 +74,13 @@ fn respond_in_turn(depot: Depot, neighbor: Str, line: [u8]) -> Text {
 }
 
 fn respond(depot: Depot, neighbor: Str, line: [u8]) -> Text {
+  // Every change and every reply is for this neighbor.
+  claim before State.propose(_, _, proposal) { proposal.neighbor == neighbor }
+  claim before State.withdraw(_, caller, _) { caller == neighbor }
+  claim before State.proposals_of(_, caller) { caller == neighbor }
+  claim before negotiation.offer(_, _, caller) { caller == neighbor }
+  claim before negotiation.conflict(_, _, caller) { caller == neighbor }
+
   match protocol.parse(line) {
     :propose(id, terms) => propose(depot, Proposal { neighbor, id, terms })
     :withdraw(id) => {

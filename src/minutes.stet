@@ -1,4 +1,6 @@
 // Times and gaps, which are both whole minutes.
+part proofs/minutes
+
 import time
 
 const minutes_per_day = 24 * 60
@@ -28,7 +30,43 @@ fn parse_two_digits(text: Str, below: u8) -> Int? {
 
 // The time has to be in the years that `parse_time` reads.
 pub fn format_time(minutes: Minutes) -> Text {
+  claim is_writable(minutes) and result == time_text(minutes)
+
   date = time.Date.from_day_number(minutes.floor_div(minutes_per_day))
   of_day = minutes.floor_mod(minutes_per_day)
   "{date}T{(of_day / 60).zero_pad(2)}:{(of_day % 60).zero_pad(2)}Z"
+}
+
+// Whether a time is in the years 0 to 9999.
+pub spec fn is_writable(minutes: Int) -> Bool { -719_528 * 1440 <= minutes < 2_932_897 * 1440 }
+
+pub spec fn time_text(minutes: Int) -> [u8] {
+  time.date_text(time.date_of_epoch_day(minutes.floor_div(1440)))
+    + "T"
+    + zero_padded(minutes.floor_mod(1440) / 60, 2)
+    + ":"
+    + zero_padded(minutes.floor_mod(1440) % 60, 2)
+    + "Z"
+}
+
+// What `format_time` writes is read as the same minute.
+pub proof fn a_time_reads_back(minutes: Minutes, text: Str) {
+  require is_writable(minutes) and text == time_text(minutes)
+  claim parse_time(text) == minutes
+
+  (day, of_day) = (minutes.floor_div(1440), minutes.floor_mod(1440))
+  time.date_round_trip_from_day(day)
+  time.date_text_round_trip(time.date_of_epoch_day(day), [])
+  number_reads_back(of_day / 60, 2)
+  number_reads_back(of_day % 60, 2)
+  parts_of_a_time(minutes)
+  prove text.strip_suffix("Z") == text[..16]
+  prove text[..16].cut('T') == (text[..10], some(text[11..16]))
+  prove text[11..16].cut(':') == (text[11..13], some(text[14..16]))
+}
+
+pub proof fn a_time_is_one_word(minutes: Minutes) {
+  claim time_text(minutes).size == 17 and every c in time_text(minutes) { c > ' ' }
+
+  parts_of_a_time(minutes)
 }

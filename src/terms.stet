@@ -4,6 +4,8 @@
 //     gap FROM TO MIN MAX
 //
 // A gap is the time of TO minus the time of FROM. Both ends are included, and `*` leaves one open.
+part proofs/terms
+
 import ./minutes { Minutes }
 import ./network { Demand, Event, Schedule, epoch, meets }
 
@@ -26,7 +28,33 @@ fn parse_range(min: Str, max: Str, parse_end: fn(Str) -> Minutes?) -> Range? {
   }
 }
 
+pub spec fn is_word(text: [u8]) -> Bool {
+  text.size > 0 and every c in text { c > ' ' }
+}
+
+// Whether each event that it names is one word, as every `Name` is.
+pub spec fn Term.has_plain_names(self) -> Bool {
+  match self {
+    :window(event, _) => is_word(event)
+    :gap(from, to, _) => is_word(from) and is_word(to)
+  }
+}
+
+// A term's line says just what the term does: its words are read as the same term.
+// Nothing calls this. It's here for its proof.
+pub fn reads_back(term: Term) -> Bool {
+  claim if term.has_plain_names() { result }
+
+  line = term.format()
+  words = line.words().list()
+  proof if term.has_plain_names() { its_words_are_read(term, line, words) }
+  parse(words) == term
+}
+
 pub fn Term.format(self) -> Text {
+  claim result == @text()
+  claim if self is :window(_, range) { range.is_writable() }
+
   match self {
     :window(event, range) => "window {event} {range.format(minutes.format_time)}"
     :gap(from, to, range) => "gap {from} {to} {range.format(gap => "{gap}")}"

@@ -1,16 +1,18 @@
 // A depot's own limits, and the handovers that it shares with each neighbor. Its other events are
 // only numbers here, since their names are dropped once the depot's file has been read.
 import ./network { Event, Network, epoch }
+import ./terms
 
 // The handovers that one neighbor may name and hear about, in the order of the depot's file.
 pub type Handovers = Map<Text, Event>
 
 pub data Depot { limits: Network, handovers: Map<Text, Handovers> }
 
-// Whether its limits can all hold, and each handover is one of its events.
+// Whether its limits can all hold, and each handover is one of its events and has a name
+// that a line can hold.
 pub spec fn Depot.is_sound(self) -> Bool {
   @limits.is_possible() and every _, shared in @handovers {
-    every _, event in shared { epoch < event < @limits.size }
+    every name, event in shared { epoch < event < @limits.size and terms.is_word(name) }
   }
 }
 

@@ -34,7 +34,7 @@ type Draft {
   demand_lines: Map<Demand, Int> = Map(),
 }
   claim every _, shared in @handovers {
-    every _, event in shared { 1 <= event <= @events.size }
+    every name, event in shared { 1 <= event <= @events.size and terms.is_word(name) }
   }
 
 pub fn parse(text: Str) -> Depot {

@@ -1,6 +1,6 @@
 // Reads a request's line, and writes a reply's.
 import ./names { Name }
-import ./negotiation { Conflict, Proposal }
+import ./negotiation { Conflict, Proposal, Step }
 import ./terms { Term }
 
 pub type Request = propose(id: Name, terms: List<Term>) | withdraw(id: Name) | show | list
@@ -45,21 +45,49 @@ fn parse_terms(text: Str) -> List<Term> {
 pub fn ok(lines: [Text]) -> Text { with_lines("OK {lines.size}", lines) }
 
 fn with_lines(header: Str, lines: [Text]) -> Text {
+  claim result == header.bytes + "\n" + lines.flat_map(line => line.bytes + "\n")
+
   var reply = "{header}\n"
-  for line in lines { reply.add("{line}\n") }
+  for at, line in lines {
+    invariant reply == header.bytes + "\n" + lines[..at].flat_map(done => done.bytes + "\n")
+
+    reply.add("{line}\n")
+  }
+
   reply
 }
 
 pub fn rejected(reason: Rejection) -> Text { "ERR {reason.name}\n" }
 
-pub fn offer(terms: [Term]) -> Text { ok(terms.map(term => term.format())) }
+pub fn offer(terms: [Term]) -> Text {
+  claim result
+    == "OK " + signed_decimal(terms.size) + "\n" + terms.flat_map(term => term.text() + "\n")
+
+  lines = terms.map(term => term.format())
+  proof flat_map_same(lines, line => line.bytes + "\n", terms, term => term.text() + "\n")
+  ok(lines)
+}
+
+spec fn line_for(step: Step) -> [u8] {
+  source = if step.proposal is some(id) { "yours " + id.bytes } else { "ours" }
+  source + " " + step.term.text() + "\n"
+}
 
 pub fn refusal(conflict: Conflict) -> Text {
+  claim result
+    == "IMPOSSIBLE "
+      + signed_decimal(conflict.steps.size)
+      + " "
+      + signed_decimal(conflict.shortfall)
+      + "\n"
+      + conflict.steps.flat_map(step => line_for(step))
+
   lines = conflict.steps.map(step => {
     source = if step.proposal is some(id) { "yours {id}" } else { "ours" }
     "{source} {step.term.format()}"
   })
 
+  proof flat_map_same(lines, line => line.bytes + "\n", conflict.steps, step => line_for(step))
   with_lines("IMPOSSIBLE {lines.size} {conflict.shortfall}", lines)
 }
 

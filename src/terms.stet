@@ -51,6 +51,29 @@ pub fn reads_back(term: Term) -> Bool {
   parse(words) == term
 }
 
+spec fn Range.is_writable(self) -> Bool {
+  (if @min is some(least) { minutes.is_writable(least) } else { true })
+    and if @max is some(most) { minutes.is_writable(most) } else { true }
+}
+
+spec fn time_end(end: Minutes?) -> [u8] {
+  if end is some(time) { minutes.time_text(time) } else { "*" }
+}
+
+spec fn gap_end(end: Minutes?) -> [u8] {
+  if end is some(gap) { signed_decimal(gap) } else { "*" }
+}
+
+// The line that `format` writes.
+pub spec fn Term.text(self) -> [u8] {
+  match self {
+    :window(event, range) =>
+      "window " + event.bytes + " " + time_end(range.min) + " " + time_end(range.max)
+    :gap(from, to, range) =>
+      "gap " + from.bytes + " " + to.bytes + " " + gap_end(range.min) + " " + gap_end(range.max)
+  }
+}
+
 pub fn Term.format(self) -> Text {
   claim result == @text()
   claim if self is :window(_, range) { range.is_writable() }

@@ -302,6 +302,22 @@ test "whatever fails during a drop, the proposals that fit are kept" {
   })
 }
 
+test "a proposal outlasts its neighbor's token, but not the sharing of its handover" {
+  with_server(() => {
+    sign_in("north", "north")
+    expect send("north", morning) == after_morning
+    start(["TOKENS=east:east-0123456789abcdef"])
+    expect send("old north", "HELLO north-0123456789abcdef") == "ERR denied"
+    sign_in("east", "east")
+    expect send("east", "SHOW") == "OK 1\nwindow t303 2027-03-01T15:15Z 2027-03-01T19:00Z"
+
+    write_file("central.depot", central.replace("handover t101 north", "event t101"))
+    start("{plain_start} --drop-misfits".words().map(word => Text(word)))
+    sign_in("new east", "east")
+    expect send("new east", "SHOW") == open_to_east
+  })
+}
+
 test "a proposal follows its handover's name when the file's lines are moved" {
   with_server(() => {
     sign_in("before", "north")
@@ -349,6 +365,23 @@ test "a neighbor's slow request holds up only its own other requests" {
     expect write_bytes("second", "SHOW\n", 11s).bytes() == "ERR busy\n"
     set_disk_fault(:ok)
     expect write_bytes("first", "", 30s).bytes() == "{after_morning}\n"
+  })
+}
+
+test "a connection is closed after 5 idle minutes, or 30 seconds into a line" {
+  with_server(() => {
+    (sent, limit) = each(("", 300s), ("SHO", 30s))
+    sign_in("north", "north")
+    expect not write_bytes("north", sent, limit - 2s).is_closed()
+    expect write_bytes("north", "", 4s).is_closed()
+  })
+}
+
+test "a line that isn't text closes the connection" {
+  with_server(() => {
+    sign_in("north", "north")
+    reply = write_bytes("north", concat(["WITHDRAW ", [0xff], "\nLIST\n"]), 1s)
+    expect reply.bytes() == "ERR unknown\n" and reply.is_closed()
   })
 }
 

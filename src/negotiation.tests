@@ -1,4 +1,6 @@
+import time
 import ./depot_file
+import ./minutes { Minutes }
 
 const central: Str = embed "../examples/central.depot"
 
@@ -107,6 +109,40 @@ test "the choice of loop doesn't show the depot's period" {
   text = "gap c a * -10; gap b c * -10"
   expect refusal_by(["period 2027-03-01T08:00Z 2027-03-01T08:08Z", three_handovers, windows], text)
     == refusal_by(["period 2027-03-01T00:00Z 2027-03-02T00:00Z", three_handovers, windows], text)
+}
+
+type Handover = a | b | c
+type Far = window(Handover, time.Date, Bool) | gap(Handover, Handover, Minutes?, Minutes?)
+type FarTerms = List<Far> where 1 <= it.size <= 5
+
+// The proofs are about calls that return. This looks for an overflow, or a loop that runs through
+// `all_time`, whose ends can't be written as times.
+test "every proposal gets a reply, however far its times and gaps reach" (drawn: FarTerms) {
+  period = each(
+    "0000-01-01T00:00Z 9999-12-31T23:59Z",
+    "0000-01-01T00:00Z 0000-01-01T00:00Z",
+    "9999-12-31T00:00Z 9999-12-31T23:59Z",
+  )
+  depot = depot_file.parse("period {period}\n{three_handovers}")
+  asked = drawn.map(far => match far {
+    :window(event, date, is_earliest) => if is_earliest {
+      "window {event.name} {date}T23:59Z *"
+    } else {
+      "window {event.name} * {date}T00:00Z"
+    }
+    :gap(from, to, min, max) => Term.gap(from.name, to.name, Range { min, max }).format()
+  })
+
+  proposals = [proposal("north", "p", asked.join(";"))]
+  found = conflict(depot, proposals, "north")
+  expect (found is none) == is_workable(depot, proposals)
+  told = if found is some(refusal) {
+    refusal.steps.map(step => step.term)
+  } else {
+    offer(depot, proposals, "north")
+  }
+
+  expect told.all(term => terms.reads_back(term))
 }
 
 test "only the proposals that don't fit are misfits" {

@@ -105,6 +105,8 @@ pub fn withdrawing_shows_only_the_freedom(
   (before_a, before_b) = (at_a.standing(), at_b.standing())
   spec are_alike =
     a.is_sound() and b.is_sound() and negotiation.look_alike(a, before_a, b, before_b, neighbor)
+
+  // The neighbor has the same proposals at both, so the id is missing at both or at neither.
   proof has_key_if_listed(at_a, neighbor, id, before_a)
   proof has_key_if_listed(at_b, neighbor, id, before_b)
   is_same = match (at_a.withdraw(neighbor, id), at_b.withdraw(neighbor, id)) {

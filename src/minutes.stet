@@ -55,18 +55,14 @@ pub proof fn a_time_reads_back(minutes: Minutes, text: Str) {
   claim parse_time(text) == minutes
 
   (day, of_day) = (minutes.floor_div(1440), minutes.floor_mod(1440))
-  time.date_round_trip_from_day(day)
   time.date_text_round_trip(time.date_of_epoch_day(day), [])
   number_reads_back(of_day / 60, 2)
   number_reads_back(of_day % 60, 2)
   parts_of_a_time(minutes)
-  prove text.strip_suffix("Z") == text[..16]
   prove text[..16].cut('T') == (text[..10], some(text[11..16]))
   prove text[11..16].cut(':') == (text[11..13], some(text[14..16]))
 }
 
 pub proof fn a_time_is_one_word(minutes: Minutes) {
   claim time_text(minutes).size == 17 and every c in time_text(minutes) { c > ' ' }
-
-  parts_of_a_time(minutes)
 }

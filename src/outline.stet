@@ -234,15 +234,6 @@ fn from_least_gaps(least: [List<Int>]) -> Outline {
   windows = List.filled_by(least.size - 1, i => gap_between(least, epoch, i + 1))
   var gaps = List<Gap>()
   for i in 1..least.size {
-    invariant every gap in gaps { gap.is_from(least) and needs_gap(least, gap.from, gap.to) }
-    invariant every a in 1..i {
-      every b in a + 1..least.size {
-        if needs_gap(least, a, b) {
-          any gap in gaps { gap.from == a and gap.to == b }
-        }
-      }
-    }
-
     for j in i + 1..least.size {
       invariant every gap in gaps { gap.is_from(least) and needs_gap(least, gap.from, gap.to) }
       invariant every a in 1..i {
@@ -250,12 +241,6 @@ fn from_least_gaps(least: [List<Int>]) -> Outline {
           if needs_gap(least, a, b) {
             any gap in gaps { gap.from == a and gap.to == b }
           }
-        }
-      }
-
-      invariant every b in i + 1..j {
-        if needs_gap(least, i, b) {
-          any gap in gaps { gap.from == i and gap.to == b }
         }
       }
 

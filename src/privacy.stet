@@ -139,8 +139,4 @@ pub proof fn same_proposals_leave_same_freedom(
   require (every proposal in first { second.has(proposal) })
     and every proposal in second { first.has(proposal) }
   claim leave_same_freedom(depot, first, depot, second, neighbor)
-
-  prove every schedule: Schedule {
-    honors(depot, first, schedule.times) == honors(depot, second, schedule.times)
-  }
 }

@@ -48,12 +48,7 @@ fn with_lines(header: Str, lines: [Text]) -> Text {
   claim result == header.bytes + "\n" + lines.flat_map(line => line.bytes + "\n")
 
   var reply = "{header}\n"
-  for at, line in lines {
-    invariant reply == header.bytes + "\n" + lines[..at].flat_map(done => done.bytes + "\n")
-
-    reply.add("{line}\n")
-  }
-
+  for line in lines { reply.add("{line}\n") }
   reply
 }
 

@@ -175,19 +175,7 @@ pub fn all_demands(terms: [Term], events: Map<Text, Event>) -> List<Demand>? {
   }
 
   var found = List<Demand>()
-  for at, term in terms {
-    invariant every demand in found {
-      any maker in terms { maker.makes(demand, events) }
-    }
-
-    invariant every schedule: Schedule {
-      (every done in terms[..at] { done.holds(events, schedule.times) })
-        == every demand in found { meets(schedule.times, demand) }
-    }
-
-    found.append(try term.demands(events))
-  }
-
+  for term in terms { found.append(try term.demands(events)) }
   found
 }
 

@@ -79,11 +79,6 @@ proof fn either_numbering_will_do(
   require is_numbering(events, handovers.keys())
   require outline.is_part_of(times, [epoch] + handovers.values(), chosen)
   claim term.holds(handovers, times) == term.holds(events, chosen)
-
-  known = [epoch] + handovers.values()
-  prove known[0] == epoch
-  prove every name, event in events { handovers.get(name) == known[event] }
-  prove every name, _ in handovers { events.has(name) }
 }
 
 // The freedom that all of the proposals leave is what the others' leave, narrowed by the

@@ -9,13 +9,4 @@ proof fn parts_of_a_time(minutes: Minutes) {
     and text[11..13] == zero_padded(of_day / 60, 2)
     and text[14..16] == zero_padded(of_day % 60, 2)
   claim every i, c in text { i is 10 | 13 | 16 or c is '0'..='9' | '-' }
-
-  time.date_text_round_trip(date, [])
-  number_reads_back(date.year, 4)
-  number_reads_back(date.month, 2)
-  number_reads_back(date.day, 2)
-  number_reads_back(of_day / 60, 2)
-  number_reads_back(of_day % 60, 2)
-  prove zero_padded(of_day / 60, 2).size == 2 and zero_padded(of_day % 60, 2).size == 2
-  prove every c in time.date_text(date) { c is '0'..='9' | '-' }
 }

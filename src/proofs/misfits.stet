@@ -9,13 +9,7 @@ proof fn all_are_kept(depot: Depot, proposals: [Proposal], start: Int, end: Int)
   claim left_out_in_turn(depot, proposals[..end]) == left_out_in_turn(depot, proposals[..start])
   decreases end - start
 
-  if start < end {
-    kept = kept_in_turn(depot, proposals[..start])
-    fewer_can_be_honored(depot, kept + proposals[start..end], kept + proposals[start..end - 1])
-    all_are_kept(depot, proposals, start, end - 1)
-    prove proposals[..end][..end - 1] == proposals[..end - 1]
-    prove kept + proposals[start..end - 1] + [proposals[end - 1]] == kept + proposals[start..end]
-  }
+  if start < end { all_are_kept(depot, proposals, start, end - 1) }
 }
 
 proof fn turns_split_the_proposals(depot: Depot, proposals: [Proposal]) {
@@ -41,14 +35,6 @@ proof fn those_kept_are_a_best_fit(depot: Depot, proposals: [Proposal]) {
   if proposals.size > 0 {
     earlier = proposals[..proposals.size - 1]
     those_kept_are_a_best_fit(depot, earlier)
-    (before, after) = (kept_in_turn(depot, earlier), kept_in_turn(depot, proposals))
-    prove every misfit in left_out_in_turn(depot, earlier) {
-      not can_honor(depot, after + [misfit])
-    } by {
-      if can_honor(depot, after + [misfit]) {
-        fewer_can_be_honored(depot, after + [misfit], before + [misfit])
-      }
-    }
   }
 }
 
@@ -65,9 +51,7 @@ proof fn the_rest_are_a_best_fit(depot: Depot, proposals: [Proposal], left_out: 
   those_kept_are_a_best_fit(depot, proposals)
   (kept, rest) = (kept_in_turn(depot, proposals), without(proposals, left_out))
   fewer_can_be_honored(depot, kept, rest)
-  prove every proposal in kept { not left_out.has(proposal) } by {
-    fewer_can_be_honored(depot, kept, kept + [proposal])
-  }
+  prove every proposal in kept { not left_out.has(proposal) }
 
   prove every misfit in left_out { not can_honor(depot, rest + [misfit]) } by {
     if can_honor(depot, rest + [misfit]) {
@@ -75,9 +59,7 @@ proof fn the_rest_are_a_best_fit(depot: Depot, proposals: [Proposal], left_out: 
     }
   }
 
-  if left_out.is_empty() {
-    fewer_can_be_honored(depot, kept, proposals)
-  } else if can_honor(depot, proposals) {
+  if not left_out.is_empty() and can_honor(depot, proposals) {
     fewer_can_be_honored(depot, proposals, kept + [left_out[0]])
   }
 }

@@ -36,20 +36,8 @@ proof fn keeping_to_the_terms_is_enough(
     }
   } by {
     chosen = outline.times_of(events, picked.times)
-    prove every i, gap in open.windows + open.gaps { gap.allows(chosen.times) } by {
-      prove offered[i].holds(handovers, picked.times)
-    }
+    prove every i, gap in open.windows + open.gaps { gap.allows(chosen.times) }
 
     prove open.allows(chosen.times)
-    prove every schedule: Schedule {
-      if whole.allows(schedule.times) and outline.is_part_of(schedule.times, events, chosen.times) {
-        agree_on(handovers, schedule.times, picked.times)
-      }
-    } by {
-      prove schedule.times[events[0]] == picked.times[events[0]]
-      prove every i in 0..handovers.size {
-        schedule.times[events[i + 1]] == picked.times[events[i + 1]]
-      }
-    }
   }
 }

@@ -18,12 +18,6 @@ proof fn outline_keeps_least_gaps(least: [List<Int>], found: Outline, chosen: [I
     } by {
       prove found.windows[i - 1].allows(chosen)
     }
-
-    prove every i in 0..least.size {
-      every j in 0..least.size { chosen[j] - chosen[i] >= least[i][j] }
-    } by {
-      cases needs_gap(least, min(i, j), max(i, j))
-    }
   }
 }
 
@@ -153,7 +147,6 @@ proof fn can_reach_the_first(
       }
 
       prove network.allows(blend.times)
-      prove reaches(network, events, chosen, blend.times, 0, end, events.size)
     }
   }
 }
@@ -179,8 +172,6 @@ proof fn least_gaps_match(
     gap_carries_over(a, in_a, b, in_b, i, j, least_a[i][j])
     gap_carries_over(b, in_b, a, in_a, i, j, least_b[i][j])
   }
-
-  prove every i in 0..in_a.size { least_a[i] == least_b[i] }
 }
 
 proof fn gap_carries_over(
@@ -208,6 +199,5 @@ proof fn gap_carries_over(
   } by {
     chosen = times_of(in_a, schedule.times)
     prove is_part_of(schedule.times, in_a, chosen.times)
-    prove can_be_at(b, in_b, chosen.times)
   }
 }

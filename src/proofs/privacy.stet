@@ -31,7 +31,6 @@ proof fn choice_carries_over(
   others_at_b = at_b.filter(proposal => proposal.neighbor != neighbor)
   if leaves_open(a, at_a, neighbor, chosen) {
     prove leaves_open(a, others_at_a, neighbor, Schedule { times: chosen }.times)
-    prove leaves_open(b, others_at_b, neighbor, chosen)
     prove every first: Schedule, second: Schedule {
       if honors(a, at_a, first.times)
           and outline.is_part_of(first.times, [epoch] + with_a.values(), chosen)
@@ -61,12 +60,6 @@ proof fn term_carries_over(
   require outline.is_part_of(first, [epoch] + with_a.values(), chosen)
   require outline.is_part_of(second, [epoch] + with_b.values(), chosen)
   claim term.holds(with_b, second)
-
-  (in_a, in_b) = ([epoch] + with_a.values(), [epoch] + with_b.values())
-  prove in_a[0] == epoch and in_b[0] == epoch
-  prove every i, name in with_a.keys() {
-    with_a.get(name) == in_a[i + 1] and with_b.get(name) == in_b[i + 1]
-  }
 }
 
 proof fn a_schedule_leaves_a_choice(depot: Depot, proposals: [Proposal], neighbor: Str) {
@@ -75,7 +68,6 @@ proof fn a_schedule_leaves_a_choice(depot: Depot, proposals: [Proposal], neighbo
     == any chosen: Schedule { leaves_open(depot, proposals, neighbor, chosen.times) }
 
   events = [epoch] + depot.shared_with(neighbor).values()
-  prove every event in events { event < depot.limits.size }
   prove every schedule: Schedule {
     if honors(depot, proposals, schedule.times) {
       any chosen: Schedule { leaves_open(depot, proposals, neighbor, chosen.times) }
@@ -83,7 +75,6 @@ proof fn a_schedule_leaves_a_choice(depot: Depot, proposals: [Proposal], neighbo
   } by {
     part = outline.times_of(events, schedule.times)
     prove outline.is_part_of(schedule.times, events, part.times)
-    prove leaves_open(depot, proposals, neighbor, part.times)
   }
 }
 

@@ -15,24 +15,13 @@ proof fn words_are_found(words: [[u8]]) {
   claim spaced(words).word_list() == words
   claim (" " + spaced(words)).word_list() == words
 
-  (text, size) = (spaced(words), words[0].size)
-  if words.size > 1 {
-    words_are_found(words[1..])
-    prove text[size..] == " " + spaced(words[1..]) and (" " + text)[size + 1..] == text[size..]
-  }
-
-  prove text[..size] == words[0] and (" " + text)[1..size + 1] == words[0]
-  prove text.word_start(0) == 0 and text.word_end(1) == size
-  prove (" " + text).word_start(0) == 1 and (" " + text).word_end(2) == size + 1
+  if words.size > 1 { words_are_found(words[1..]) }
 }
 
 proof fn a_gap_is_one_word(gap: Minutes) {
   claim is_word(signed_decimal(gap))
     and signed_decimal(gap) != "*"
     and parsed_int(signed_decimal(gap)) == gap
-
-  int_reads_back(gap, 0)
-  number_reads_back(max(gap, -gap), 0)
 }
 
 proof fn its_words_are_read(term: Term, line: Str, words: [Str]) {

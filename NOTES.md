@@ -4,7 +4,7 @@
 - **Who sets the depot's own limits?** The spec doesn't say. Here the operator writes them in a file, which is read at startup. No caller can read or change them.
 - **What if the depot's limits change, and an accepted proposal no longer fits?** The server refuses to start and names the proposal, since the depot has promised it. The operator can choose to drop it. The neighbor isn't told, and finds out by asking.
 - **Does the server call its neighbors?** The spec has only calls that come in, so it never calls out. A reply's lines are written as a proposal's terms are, so that a caller can pass them on to its own depot's server.
-- **May one neighbor learn of another's proposals?** Here it may not. They narrow its windows, but appear only as limits of this depot.
+- **May one neighbor learn of another's proposals?** Here it may not. They narrow its windows, but appear only as limits of this depot. It can still see its windows change, and so guess that someone has proposed something.
 
 ## Rules that must always hold
 1. **The schedule is always possible.** A proposal is accepted exactly when some schedule meets it, the depot's limits and every other standing proposal.
@@ -13,13 +13,15 @@
 4. **Withdrawing gives back exactly what the proposal took.** Every reply is then what it would be if that proposal had never been made.
 5. **No reply names a crew member,** or anything else that the caller doesn't share: a private event, another neighbor, or its handovers and proposals.
 6. **Only I can change my proposals,** and once a proposal or a withdrawal is confirmed, a crash doesn't undo it.
+7. **A neighbor learns only the freedom that it's left.** Two depots that share the same handovers with it, and leave it the same choices of times before its own proposals are counted, give it the same replies. That includes which loop a refusal has.
+8. **A restart breaks no promise unasked.** Only `--drop-misfits` drops a proposal, it drops none that could be kept beside the rest, and what's left is workable.
 
 ## Other rules
 - An offer reserves nothing, and another neighbor's proposal may narrow it at any time. To fix a time, propose a window whose ends are equal.
 - Each window and gap is exact by itself. Choosing a time in one may narrow the others.
 - A proposal stands until it's withdrawn or replaced. The server's clock plays no part, and nothing expires.
 - A term whose minimum is over its maximum is refused with a loop, like any other impossible demand.
-- A refusal gives one loop, which may not be the only one or the shortest. Each line has one end of a range, and a negative minimum is written as a maximum the other way. A demand that both sides make is shown as `ours`.
+- A refusal gives one loop, which may not be the only one or the shortest. Each line has one end of a range, and a negative minimum is written as a maximum the other way. A demand that both sides make is shown as `ours`, and an `ours` line is one end of what the caller would be offered if it had no proposals.
 - A private event, another neighbor's handover and a name that doesn't exist all get the same `ERR unshared`.
 - The depot's file is refused if a handover's name has a crew member's name in it, as whole words between dashes. It's also refused if its limits can't all hold, with the lines that conflict.
 - At startup, saved proposals are tried in order of neighbor and then id. One is a misfit, as a whole, if it names a handover that's no longer shared, or conflicts with the limits and those kept before it.

@@ -85,13 +85,42 @@ Anything else is `ERR` and a word:
 With 8,000 events, and eight neighbors that each have 250 handovers and a full quota, a reply takes about a second.
 
 ## What's proved
-These are about the functions that decide and build a reply, given the depot's limits as they were read.
-- An accepted proposal leaves a schedule that meets the depot's limits and every standing proposal. One is only refused as impossible if there's no such schedule.
-- A refused proposal changes nothing.
-- Each window and gap in an offer is exact: every minute in it is workable, and no other is. When they're worked out, a gap is only left out if it's exactly what its two windows allow.
-- Proposing and withdrawing touch only the one proposal, and a withdrawal removes it. Nothing else is saved, so nothing of it is left to narrow a later reply.
-- The terms of an offer or a loop name only the caller's own handovers, and a loop's ids are only the caller's own.
+These hold for the depot's limits as they were read, and for requests that run to their end. They assume that Stet's store keeps its rows as it says.
 
-**Checked on every call:** the loop that the search finds is closed, is made of demands that it was given, and adds up to more than it leaves. It's proved that no schedule meets such a loop. Each event in a reply is looked up among the caller's handovers, and the request ends if it isn't one.
+**Proposals** (src/state.stet, src/histories.stet)
+- A proposal is `unshared` just if it names something that the caller doesn't share. Otherwise it's over `quota` just if the caller would have more than 5,000 terms, not counting those that it replaces. Otherwise it's accepted just if some schedule meets it, the depot's limits and every other standing proposal.
+- A refused proposal changes nothing. Proposing and withdrawing touch only the one proposal, and leave a workable schedule workable.
+- After a new proposal is made and withdrawn, every neighbor's offer is what it was before.
 
-**Only tested:** reading the depot's file, reading and writing lines, that an offer lists every window and gap that was worked out, that a loop's lines are true of the sources that they name, that the searches end and never panic, sign-in and passing on the right caller, `LIST`, quotas, TLS, the check at startup, simultaneous callers, and that confirmed changes survive a crash. The main test compares the whole server with a model that tries every schedule of a tiny depot.
+**Offers** (src/offers.stet)
+- An offer has one window for each of the caller's handovers, in order. A pair has a gap just if its two windows don't already say the same.
+- Each window and gap is exact: every minute in it is workable, and no other is.
+- Any times that keep to the whole offer can be had together, and no workable schedule is excluded.
+
+**Loops** (src/conflicts.stet)
+- There's a loop to send just if the proposals can't be honored.
+- Each line has one end of a range, and begins where the last one ended, all the way round. Their minutes add up to the shortfall, which is over 0, and no times meet them all.
+- A `yours` line is one end of a term of the caller's proposal with that id. An `ours` line holds in every schedule that meets the depot's limits and the other neighbors' proposals.
+
+**What a neighbor learns** (src/privacy.stet, src/histories.stet)
+- The terms of an offer or a loop name only the caller's own handovers.
+- Take two depots that share the same handovers with a neighbor, in the same order, and hold the same proposals from it. If they'd leave it the same choices of times without those proposals, then its `PROPOSE`, `WITHDRAW` or `SHOW` gets the same verdict, offer or loop from both. Their crews, limits, periods and other neighbors may all differ. This says nothing of how long a reply takes, of `busy` or `down`, or of a request that crashes.
+
+**Startup** (src/misfits.stet, src/histories.stet, src/main.stet)
+- A depot's file is only accepted if the limits that were read can all hold.
+- The misfits are just the proposals that don't fit with the limits and those kept before them. None of them could be kept beside the rest. Dropping them removes nothing else and leaves a workable schedule, so the next start on that file finds none.
+- No neighbor is served until that check has found no misfits, or has asked the store to drop just those, which it only does if it's allowed to.
+
+**Lines and callers** (src/protocol.stet, src/terms.stet, src/talk.stet)
+- An offer's or a loop's text is its header and each of its lines, in order. Each term in it reads back as the same term.
+- Each request proposes, withdraws, lists and is answered in the name that the token check gave for its connection.
+
+**Checked on every call:** the loop that the search finds is closed, is made of demands that it was given, and adds up to more than it leaves, and each of its demands has a source. The claims on loops rest on those checks. An offer is only made if the standing proposals are workable. If a check fails, the request ends with no reply.
+
+**Only tested:**
+- Reading the depot's file, including who shares what and that no handover has a crew member's name in it. Reading a request's line, and writing `LIST`.
+- That a connection passes the saved proposals to the proved functions and sends what they return, and that the startup check is given them in order of neighbor and id.
+- That the searches end and never panic.
+- The token check, TLS, time limits, simultaneous callers, and that confirmed changes and drops survive a crash.
+
+src/model.tests compares the whole server with a model that tries every schedule of a tiny depot, through crashes, new limits and drops. It also compares that depot's replies, byte for byte, with those of a twin that has no crew and no other neighbor.

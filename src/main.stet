@@ -18,8 +18,8 @@ import ./negotiation { Proposal }
 import ./state { database, State }
 import ./talk
 
-// No neighbor is served until the saved proposals have been checked. Only that check and a
-// signed-in neighbor's request can change them.
+// No neighbor is served until the saved proposals have been checked. Only that check drops one, and
+// only a signed-in neighbor's request proposes or withdraws one.
 claim before serve(_, _, _, _) { check_saved_proposals returned _ }
 claim never uses State.drop except [check_saved_proposals]
 claim never uses State.propose except [talk.respond]

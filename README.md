@@ -104,12 +104,12 @@ These hold for the depot's limits as they were read, and for requests that run t
 
 **What a neighbor learns** (src/privacy.stet, src/histories.stet)
 - The terms of an offer or a loop name only the caller's own handovers.
-- Take two depots that share the same handovers with a neighbor, in the same order, and hold the same proposals from it. If they'd leave it the same choices of times without those proposals, then its `PROPOSE`, `WITHDRAW` or `SHOW` gets the same verdict, offer or loop from both. Their crews, limits, periods and other neighbors may all differ. This says nothing of how long a reply takes, of `busy` or `down`, or of a request that crashes.
+- Take two depots that share the same handovers with a neighbor, and hold the same proposals from it, each in the same order. If they'd leave it the same choices of times without those proposals, then its `PROPOSE`, `WITHDRAW` or `SHOW` gets the same verdict, offer or loop from both. Their crews, limits, periods and other neighbors may all differ. This says nothing of how long a reply takes, of `busy` or `down`, or of a request that crashes.
 
 **Startup** (src/misfits.stet, src/histories.stet, src/main.stet)
 - A depot's file is only accepted if the limits that were read can all hold.
 - The misfits are just the proposals that don't fit with the limits and those kept before them. None of them could be kept beside the rest. Dropping them removes nothing else and leaves a workable schedule, so the next start on that file finds none.
-- No neighbor is served until that check has found no misfits, or has asked the store to drop just those, which it only does if it's allowed to.
+- No neighbor is served until that check has run. It drops nothing but the misfits that it found, and only if it's told that it may.
 
 **Lines and callers** (src/protocol.stet, src/terms.stet, src/talk.stet)
 - An offer's or a loop's text is its header and each of its lines, in order. Each term in it reads back as the same term.
@@ -119,7 +119,7 @@ These hold for the depot's limits as they were read, and for requests that run t
 
 **Only tested:**
 - Reading the depot's file, including who shares what and that no handover has a crew member's name in it. Reading a request's line, and writing `LIST`.
-- That a connection passes the saved proposals to the proved functions and sends what they return, and that the startup check is given them in order of neighbor and id.
+- That a connection passes the saved proposals to the proved functions and sends what they return, that the store lists them in order of neighbor and id, and that the startup check gets `--drop-misfits` and carries the drop out.
 - That the searches end and never panic.
 - The token check, TLS, time limits, simultaneous callers, and that confirmed changes and drops survive a crash.
 

@@ -1,15 +1,19 @@
 // Large depots with known answers. Each test takes about a second, and runs out of time if the work
 // grows with the square of the depot or of its proposals.
+import random
 import ./depot { Depot }
 import ./depot_file
 import ./names { Name }
 import ./negotiation { Proposal }
+import ./network { Demand, Event, Network, Period, epoch }
 import ./terms
 
 fn proposal(neighbor: Str, id: Str, text: Str) -> Proposal {
   term = terms.parse(text.words().list()) else panic("not a term")
   Proposal { neighbor, id: Name.of(id) else panic("not an id"), terms: [term] }
 }
+
+// ## Finding a schedule
 
 // Each crew relieves the one before, from the handover `first` until the handover `last`.
 fn relay(crew_count: Size) -> Depot {
@@ -41,4 +45,50 @@ test "one neighbor's late window doesn't slow another's requests" {
   expect negotiation.is_workable(depot, standing)
   expect negotiation.offer(depot, standing, "east").map(term => term.format())
     == ["window spare 2027-03-01T00:00Z 2028-01-01T00:00Z"]
+}
+
+type Order = forward | backward | shuffled
+
+fn Order.arrange<T>(self, edit items: [T], edit rng: random.Rng) {
+  match self {
+    :forward => {}
+    :backward => items.reverse()
+    :shuffled => rng.shuffle(edit items)
+  }
+}
+
+type Place = first | middle | last
+
+const chain_size = 50_000
+
+test "a long chain is solved quickly, whatever its shape" {
+  set_time_limit(30s)
+  (numbering, listing) = (each(Order.all), each(Order.all))
+  (late_place, has_loop) = (each(Place.all), each(false, true))
+  var rng = random.new(1), events = List.filled_by(chain_size, i => Event(i + 1))
+  numbering.arrange(edit events, edit rng)
+
+  // Each event comes 2 to 5 minutes after the one before, and one of them is late.
+  var demands = List<Demand>()
+  for i in 1..chain_size {
+    demands.push(Demand { from: events[i - 1], to: events[i], min: 2 })
+    demands.push(Demand { from: events[i], to: events[i - 1], min: -5 })
+  }
+
+  late = events[Int(late_place) * (chain_size - 1) / 2]
+  demands.push(Demand { from: epoch, to: late, min: 500_000 })
+
+  // This leaves the whole chain a minute too little.
+  if has_loop {
+    demands.push(Demand { from: events[chain_size - 1], to: events[0], min: 3 - 2 * chain_size })
+  }
+
+  listing.arrange(edit demands, edit rng)
+  var chain = Network(chain_size, Period { first: 0, last: 1_000_000 })
+  chain.add(demands)
+  match chain.solve() {
+    :workable(times) => expect not has_loop
+      and chain.demands.all(demand => times[demand.to] - times[demand.from] >= demand.min)
+    :impossible(found) => expect has_loop and found.size == chain_size
+  }
 }

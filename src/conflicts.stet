@@ -176,6 +176,12 @@ fn explain(names: [Text], open: Outline, own: [Proposal]) -> Conflict? {
     term: term_for_demand(names, demand),
   })
 
+  prove every i, step in steps {
+    if step.proposal is none { is_in_outline(step.term, names, open) } else { step.is_from(own) }
+  } by {
+    a_step_is_true_of_its_source(step, chain[i], names, open, ours, own, events)
+  }
+
   Conflict { steps, shortfall: chain.sum(demand => demand.min) }
 }
 

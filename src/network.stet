@@ -1,5 +1,6 @@
 // Demands on the times of numbered events, and the search for a schedule that meets them all. This
 // is a simple temporal network. It knows no names, so nothing that it works out can hold one.
+part search
 part proofs/network
 
 import ./minutes { Minutes }
@@ -79,60 +80,27 @@ pub fn Network.add(edit self, demands: [Demand]) {
 // Their minimums add up to more than 0, so the first event would have to come after itself.
 pub type Outcome = workable(times: List<Int>) | impossible(chain: List<Demand>)
 
-// Finds a schedule by the Bellman-Ford method, which delays events until every demand is met.
+pub spec fn Network.has_impossible_loop(self, chain: [Demand]) -> Bool {
+  chain.size > 0
+    and (every demand in chain { @demands.has(demand) })
+    and (every i in 1..chain.size { chain[i].from == chain[i - 1].to })
+    and chain[0].from == chain[chain.size - 1].to
+    and chain.sum(demand => demand.min) > 0
+}
+
 pub fn Network.solve(self) -> Outcome {
   // A schedule is found exactly when there is one.
   claim (result is :workable(_)) == @is_possible()
   claim if result is :workable(times) { @allows(times) }
-  claim if result is :impossible(chain) { @is_impossible_loop(chain) }
+  claim if result is :impossible(chain) { @has_impossible_loop(chain) }
 
+  outgoing = @demands_by_source()
   var times = List.filled(@size, 0)
-  var causes = List<Demand?>.filled(@size, none)  // the demand that last delayed each event
-  loop {
-    var last_delayed: Event? = none
-    for demand in @demands {
-      earliest = times[demand.from] + demand.min
-      if times[demand.to] < earliest {
-        times[demand.to] = earliest
-        causes[demand.to] = demand
-        last_delayed = demand.to
-      }
-    }
-
-    // A delay in the nth pass has a chain of at least n causes, so there are at most `size` passes.
-    event = last_delayed else {
-      prove @allows(Schedule { times }.times)
-      return :workable(times)
-    }
-
-    chain = find_loop(causes, event) else continue
-    if not @is_impossible_loop(chain) { panic("a loop of causes is always impossible") }
-    proof loop_rules_out_every_schedule(self, chain)
+  if delay_until_met(outgoing, edit times, List.filled_by(@size, i => Event(i))) is some(chain) {
+    proof loop_rules_out_every_schedule(outgoing, chain)
     return :impossible(chain)
   }
-}
 
-// Follows the causes back from an event, and returns the loop that they run into, if any. It begins
-// at its lowest event, so that it doesn't depend on where the search entered it.
-fn find_loop(causes: [Demand?], start: Event) -> List<Demand>? {
-  var is_seen = List.filled(causes.size, false), trail = List<Demand>(), event = start
-  while not is_seen[event] {
-    is_seen[event] = true
-    cause = try causes[event]
-    trail.push(cause)
-    event = cause.from
-  }
-
-  entry = trail.find_where(cause => cause.to == event) else panic("the event was seen")
-  chain = trail[entry..].reversed()
-  lowest = chain.find_min_by(demand => demand.from) else panic("a loop isn't empty")
-  chain[lowest..] + chain[..lowest]
-}
-
-pub fn Network.is_impossible_loop(self, chain: [Demand]) -> Bool {
-  chain.size > 0
-    and chain.all(demand => @demands.has(demand))
-    and every i in 1..chain.size { chain[i].from == chain[i - 1].to }
-    and chain[0].from == chain[chain.size - 1].to
-    and chain.sum(demand => demand.min) > 0
+  prove @allows(Schedule { times }.times)
+  :workable(times)
 }

@@ -40,11 +40,11 @@ test "the check of a loop rejects one that's empty, open, broken, possible or ma
   there = demand_of(1, 2, 30)
   back = demand_of(2, 1, -29)
   loose = demand_of(2, 1, -30)
-  day = day_with(2, [there, back, loose])
-  expect day.is_impossible_loop([there, back])
-  expect not day.is_impossible_loop([])
-  expect not day.is_impossible_loop([there])
-  expect not day.is_impossible_loop([there, there, back])
-  expect not day.is_impossible_loop([there, loose])
-  expect not day.is_impossible_loop([there, demand_of(2, 1, 0)])
+  day = day_with(2, [there, back, loose]).demands_by_source()
+  expect is_impossible_loop(day, [there, back])
+  expect not is_impossible_loop(day, [])
+  expect not is_impossible_loop(day, [there])
+  expect not is_impossible_loop(day, [there, there, back])
+  expect not is_impossible_loop(day, [there, loose])
+  expect not is_impossible_loop(day, [there, demand_of(2, 1, 0)])
 }

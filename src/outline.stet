@@ -2,7 +2,7 @@
 part proofs/outline, proofs/outline_complete
 
 import ./minutes { Minutes }
-import ./network { Demand, Event, Network, Schedule, epoch, meets }
+import ./network { Demand, Event, Network, Schedule, epoch, is_by_source, meets }
 
 // `to` can come from `min` to `max` minutes after `from`. An outline numbers its events afresh, by
 // their places in the list that it was given, so their numbers say nothing of those left out.
@@ -66,14 +66,6 @@ pub spec fn is_exact(network: Network, from: Event, to: Event, min: Int, max: In
 
 spec fn is_least(network: Network, from: Event, to: Event, minutes: Int) -> Bool {
   can_be_apart(network, from, to, minutes) and is_always_apart(network, from, to, minutes)
-}
-
-spec fn is_by_source(network: Network, outgoing: [List<Demand>]) -> Bool {
-  outgoing.size == network.size
-    and every demand in network.demands { outgoing[demand.from].has(demand) }
-    and every event, demands in outgoing {
-      every demand in demands { demand.from == event and network.demands.has(demand) }
-    }
 }
 
 pub spec fn Gap.is_exact(self, network: Network, events: [Event]) -> Bool {
@@ -180,7 +172,7 @@ fn least_gaps_among(network: Network, events: [Event]) -> List<List<Int>>? {
   claim if result is some(least) { are_least(network, events, least) }
 
   :workable(schedule) = network.solve() else return none
-  outgoing = demands_by_source(network)
+  outgoing = network.demands_by_source()
   var least = List<List<Int>>()
   for at, event in events {
     invariant least.size == at
@@ -258,14 +250,6 @@ fn gap_between(least: [List<Int>], from: Event, to: Event) -> Gap {
 
 fn Gap.is_tighter_than(self, from_window: Gap, to_window: Gap) -> Bool {
   @min > to_window.min - from_window.max or @max < to_window.max - from_window.min
-}
-
-fn demands_by_source(network: Network) -> List<List<Demand>> {
-  claim is_by_source(network, result)
-
-  var outgoing = List.filled(network.size, List<Demand>())
-  for demand in network.demands { outgoing[demand.from].push(demand) }
-  outgoing
 }
 
 data Visit { event: Event, lead: Int }

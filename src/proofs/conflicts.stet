@@ -13,6 +13,31 @@ spec fn is_source(
   }
 }
 
+proof fn a_step_is_true_of_its_source(
+  step: Step,
+  demand: Demand,
+  names: [Text],
+  open: Outline,
+  ours: [Demand],
+  own: [Proposal],
+  events: Map<Text, Event>,
+) {
+  require is_numbering(events, names) and is_source(step.proposal, demand, ours, own, events)
+  require step.term.legs() == [leg_for(names, demand.from, demand.to, demand.min)]
+  require every known in ours {
+    any gap in open.windows + open.gaps {
+      known == Demand { from: gap.from, to: gap.to, min: gap.min }
+        or known == Demand { from: gap.to, to: gap.from, min: -gap.max }
+    }
+  }
+
+  claim if step.proposal is none {
+    is_in_outline(step.term, names, open)
+  } else {
+    step.is_from(own)
+  }
+}
+
 proof fn outline_implies(
   term: Term,
   depot: Depot,

@@ -1,11 +1,11 @@
 part of network
 
-proof fn loop_rules_out_every_schedule(network: Network, chain: [Demand]) {
-  require network.is_impossible_loop(chain)
-  claim not network.is_possible()
+proof fn loop_rules_out_every_schedule(outgoing: [List<Demand>], chain: [Demand]) {
+  require is_impossible_loop(outgoing, chain)
+  claim every schedule: Schedule { not meets_all(schedule.times, outgoing) }
 
-  prove every schedule: Schedule { not network.allows(schedule.times) } by {
-    if network.allows(schedule.times) { gaps_add_up(schedule.times, chain, chain.size) }
+  prove every schedule: Schedule { not meets_all(schedule.times, outgoing) } by {
+    if meets_all(schedule.times, outgoing) { gaps_add_up(schedule.times, chain, chain.size) }
   }
 }
 

@@ -6,6 +6,7 @@ import ./depot_file
 import ./names { Name }
 import ./negotiation { Proposal }
 import ./network { Demand, Event, Network, Period, epoch }
+import ./state
 import ./terms
 
 fn proposal(neighbor: Str, id: Str, text: Str) -> Proposal {
@@ -91,4 +92,36 @@ test "a long chain is solved quickly, whatever its shape" {
       and chain.demands.all(demand => times[demand.to] - times[demand.from] >= demand.min)
     :impossible(found) => expect has_loop and found.size == chain_size
   }
+}
+
+// ## Checking the saved proposals
+
+const handovers_each = 250
+
+// Eight neighbors, whose handovers form one chain with a crew between each two. Handover n can be
+// as early as 10 n minutes into the year. The last neighbor has the given name.
+fn junction(last_neighbor: Str, more_lines: Str) -> Depot {
+  var lines: List<Text> = ["period 2027-01-01T00:00Z 2028-01-01T00:00Z"]
+  for n in 0..8 * handovers_each {
+    lines.push("handover t{n} {if n % 8 == 7 { Text(last_neighbor) } else { "n{n % 8}" }}")
+    if n == 0 { continue }
+    lines.push("crew d{n} on rest off")
+    lines.push("gap t{n - 1} d{n}.on 2 5\ngap d{n}.on d{n}.rest 3 5")
+    lines.push("gap d{n}.rest d{n}.off 3 5\ngap d{n}.off t{n} 2 5")
+  }
+
+  depot_file.parse("{lines.join("\n")}\n{more_lines}")
+}
+
+// Each neighbor has this many proposals. `term_for` is given the number of one of its handovers.
+fn saved_proposals(count: Size, term_for: fn(Int) -> Text) -> List<Proposal> {
+  List.filled_by(8 * count, i => {
+    proposal("n{i / count}", "p{i % count}", term_for(i % handovers_each * 8 + i / count))
+  })
+}
+
+test "a neighbor that's gone is dropped quickly, when everyone has used their quota" {
+  set_time_limit(30s)
+  saved = saved_proposals(state.max_terms, n => "window t{n} * 2027-06-01T00:00Z")
+  expect negotiation.misfits(junction("gone", ""), saved) == saved[7 * state.max_terms..]
 }

@@ -1,5 +1,5 @@
-// Large depots with known answers. Each test takes about a second, and runs out of time if the work
-// grows with the square of the depot or of its proposals.
+// Large depots with known answers. Each run takes a few seconds at most, and runs out of time if
+// the work grows with the square of the depot or of its proposals.
 import random
 import ./depot { Depot }
 import ./depot_file
@@ -124,4 +124,41 @@ test "a neighbor that's gone is dropped quickly, when everyone has used their qu
   set_time_limit(30s)
   saved = saved_proposals(state.max_terms, n => "window t{n} * 2027-06-01T00:00Z")
   expect negotiation.misfits(junction("gone", ""), saved) == saved[7 * state.max_terms..]
+}
+
+// What the operator has changed.
+type Edit = nothing | all_later | half_later | half_earlier | slower_crews
+
+test "misfits are found quickly, whatever was changed" {
+  set_time_limit(120s)
+  june = "2027-06-01T00:00Z"
+  change = each(Edit.all)
+  depot = junction("n7", match change {
+    :nothing => ""
+    :all_later => "window t0 2027-07-01T00:00Z *"
+    :half_later => "window t1000 {june} *"
+    :half_earlier => "window t1000 * {june}"
+    :slower_crews => List.filled_by(1_000, n => "gap t{n} t{n + 1} 11 *").join("\n")
+  })
+
+  saved = saved_proposals(1_000, n => match change {
+    :nothing | :all_later | :half_later => "window t{n} * {june}"
+    :half_earlier => "window t{n} {june} *"
+    :slower_crews => "gap t{n} t{if n < 1_992 { n + 8 } else { n }} * 80"
+  })
+
+  expect negotiation.misfits(depot, saved) == saved.filter(tried => {
+    n = handover_of(tried)
+    match change {
+      :nothing => false
+      :all_later => true
+      :half_later => n > 1_000
+      :half_earlier | :slower_crews => n < 1_000
+    }
+  })
+}
+
+fn handover_of(tried: Proposal) -> Int {
+  [:window(name, _) | :gap(name, _, _)] = tried.terms else panic("it has one term")
+  name[1..].to_int() else panic("not a handover")
 }

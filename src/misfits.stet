@@ -37,35 +37,25 @@ pub fn misfits(depot: Depot, proposals: [Proposal]) -> List<Proposal> {
     turns_split_the_proposals(depot, proposals)
   }
 
-  var kept = List<Proposal>()
-  keep_those_that_fit(depot, proposals, 0, proposals.size, edit kept)
-}
-
-// Returns the rest of those from `start` up to `end`. Trying them in halves takes few searches when
-// most of them fit.
-fn keep_those_that_fit(
-  depot: Depot,
-  proposals: [Proposal],
-  start: Size,
-  end: Size,
-  edit kept: List<Proposal>,
-) -> List<Proposal> {
-  require start <= end <= proposals.size
-  proved require kept == kept_in_turn(depot, proposals[..start])
-  claim kept == kept_in_turn(depot, proposals[..end])
-  claim left_out_in_turn(depot, proposals[..start]) + result
-    == left_out_in_turn(depot, proposals[..end])
-  decreases end - start
-
-  candidates = proposals[start..end]
-  if is_workable(depot, kept + candidates) {
-    proof all_are_kept(depot, proposals, start, end)
-    kept.extend(candidates)
+  // Usually they all fit, and one search shows that.
+  if is_workable(depot, proposals) {
+    proof all_are_kept(depot, proposals)
     return []
   }
 
-  if candidates.size <= 1 { return copy candidates }
-  middle = start + candidates.size / 2
-  first = keep_those_that_fit(depot, proposals, start, middle, edit kept)
-  first + keep_those_that_fit(depot, proposals, middle, end, edit kept)
+  var plan = Plan.of(depot.limits) else panic("a depot's own limits are checked as they're read")
+  var left_out = List<Proposal>()
+  for at, proposal in proposals {
+    invariant left_out == left_out_in_turn(depot, proposals[..at])
+    invariant every schedule: Schedule {
+      plan.allows(schedule.times)
+        == honors(depot, kept_in_turn(depot, proposals[..at]), schedule.times)
+    }
+
+    fits = proposal.demands(depot) is some(demands) and plan.try_add(demands)
+    prove fits == can_honor(depot, kept_in_turn(depot, proposals[..at]) + [proposal])
+    if not fits { left_out.push(proposal) }
+  }
+
+  left_out
 }

@@ -11,7 +11,7 @@ part proofs/privacy
 import ./depot { Depot, Handovers }
 import ./minutes { max_minutes }
 import ./names { Name }
-import ./network { Demand, Event, Network, Period, Schedule, epoch, meets }
+import ./network { Demand, Event, Network, Period, Plan, Schedule, epoch, meets }
 import ./outline { Gap, Outline }
 import ./terms { Leg, Range, Term }
 

@@ -1,5 +1,6 @@
 // Demands on the times of numbered events, and the search for a schedule that meets them all. This
 // is a simple temporal network. It knows no names, so nothing that it works out can hold one.
+part plan
 part search
 part proofs/network
 

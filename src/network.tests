@@ -1,3 +1,4 @@
+import random
 import ./small_worlds { SmallWorld, network_of, workable_schedules }
 
 fn demand_of(from: Event, to: Event, min: Minutes) -> Demand { Demand { from, to, min } }
@@ -47,4 +48,26 @@ test "the check of a loop rejects one that's empty, open, broken, possible or ma
   expect not is_impossible_loop(day, [there, there, back])
   expect not is_impossible_loop(day, [there, loose])
   expect not is_impossible_loop(day, [there, demand_of(2, 1, 0)])
+}
+
+// The proofs are about searches that return. This looks for one that panics or doesn't end, among
+// demands that nearly fit one schedule, so that there are many ties, repeats and narrow misses.
+test "a plan takes just the demands that a fresh search can meet" (seed: u32) {
+  var rng = random.new(seed)
+  (event_count, spread) = (1 + rng.below(30), 1 + rng.below(40))
+  hidden = [0] + List.filled_by(event_count, _ => rng.below(spread) - spread / 2)
+  var kept = Network(event_count, Period { first: -50, last: 50 })
+  var plan = Plan.of(kept) else panic("it has only its period")
+  for _ in 0..60 {
+    demands = List.filled_by(rng.below(5), _ => {
+      (from, to) = (rng.below(event_count + 1), rng.below(event_count + 1))
+      demand_of(from, to, hidden[to] - hidden[from] + rng.below(6) - 3)
+    })
+
+    var tried = copy kept
+    tried.add(demands)
+    is_workable = tried.solve() is :workable(_)
+    expect plan.try_add(demands) == is_workable
+    if is_workable { kept = tried }
+  }
 }

@@ -1,15 +1,12 @@
 part of negotiation
 
-// If a run of proposals fits as a whole, then each fits in its turn.
-proof fn all_are_kept(depot: Depot, proposals: [Proposal], start: Int, end: Int) {
-  require 0 <= start <= end <= proposals.size
-  require can_honor(depot, kept_in_turn(depot, proposals[..start]) + proposals[start..end])
-  claim kept_in_turn(depot, proposals[..end])
-    == kept_in_turn(depot, proposals[..start]) + proposals[start..end]
-  claim left_out_in_turn(depot, proposals[..end]) == left_out_in_turn(depot, proposals[..start])
-  decreases end - start
+// If the proposals fit as a whole, then each fits in its turn.
+proof fn all_are_kept(depot: Depot, proposals: [Proposal]) {
+  require can_honor(depot, proposals)
+  claim kept_in_turn(depot, proposals) == proposals
+  claim left_out_in_turn(depot, proposals).is_empty()
 
-  if start < end { all_are_kept(depot, proposals, start, end - 1) }
+  if proposals.size > 0 { all_are_kept(depot, proposals[..proposals.size - 1]) }
 }
 
 proof fn turns_split_the_proposals(depot: Depot, proposals: [Proposal]) {

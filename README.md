@@ -12,7 +12,7 @@ A TCP server that holds one crew depot's limits on rest, travel and shift length
 
 | Option | |
 |-|-|
-| `--data DIR` | Where proposals are saved. It's `data` by default. |
+| `--data DIR` | Where proposals are saved. It's `data` in the current folder by default. If it's missing, the server warns and starts with no proposals, so after the first start set `DATA_THERE=1` to make that an error. |
 | `--cert FILE --key FILE` | Serve over TLS. Without it, tokens travel in the clear. |
 | `--drop-misfits` | Drop the saved proposals that no longer fit the depot's file. Without it, the server names them and doesn't start. |
 
@@ -68,7 +68,7 @@ Anything else is `ERR` and a word:
 | `missing` | The caller has no proposal with that id. |
 | `quota` | The caller's proposals would have more than 5,000 terms. |
 | `busy` | The request wasn't run. Try again later. |
-| `down` | The change may or may not have been saved. It's safe to send it again, as it is after no reply. |
+| `down` | The change may or may not have been saved. It's safe to send it again, as it is after no reply. A repeated `WITHDRAW` may get `missing`. |
 | `denied`, `unknown`, `long` | A bad sign-in, an unknown command, or a line over 1 MiB (1 KiB before sign-in). The connection is closed. |
 
 ## The depot's file
@@ -82,7 +82,7 @@ Anything else is `ERR` and a word:
 | `event NAME…` | Other private events. |
 | a term | One of the depot's limits. |
 
-With 8,000 events, and eight neighbors that each have 250 handovers and a full quota, a reply takes about a second.
+With 8,000 events, and eight neighbors that each have 250 handovers and a full quota, a reply takes about a second. So does a start, or up to about 20 seconds if thousands of proposals no longer fit. An offer can have a gap for every pair of handovers, so one for 2,000 of them can have 2 million lines and take 3 seconds.
 
 ## What's proved
 These hold for the depot's limits as they were read, and for requests that run to their end. They assume that Stet's store keeps its rows as it says.
@@ -115,12 +115,13 @@ These hold for the depot's limits as they were read, and for requests that run t
 - An offer's or a loop's text is its header and each of its lines, in order. Each term in it reads back as the same term.
 - Each request proposes, withdraws, lists and is answered in the name that the token check gave for its connection.
 
-**Checked on every call:** the loop that the search finds is closed, is made of demands that it was given, and adds up to more than it leaves, and each of its demands has a source. The claims on loops rest on those checks. An offer is only made if the standing proposals are workable. If a check fails, the request ends with no reply.
+**Checked on every call:** a search that finds a schedule has left no event waiting. A loop that it finds is closed, is made of demands that it was given, and adds up to more than it leaves, and each of its demands has a source. The claims on verdicts, loops and misfits rest on those checks. An offer is only made if the standing proposals are workable. If a check fails, the request ends with no reply, or the server doesn't start.
 
 **Only tested:**
-- Reading the depot's file, including who shares what and that no handover has a crew member's name in it. Reading a request's line, and writing `LIST`.
+- Reading the depot's file, and recording and looking up who shares what. Reading a request's line, and writing `LIST`.
+- That a handover isn't named after a crew member. Only a whole name between dashes is caught, so for `ana` the file is refused with `t1-ana`, but not with `ana2`.
 - That a connection passes the saved proposals to the proved functions and sends what they return, that the store lists them in order of neighbor and id, and that the startup check gets `--drop-misfits` and carries the drop out.
-- That the searches end and never panic.
+- That the searches end and never panic, and how long they take (src/speed.tests).
 - The token check, TLS, time limits, simultaneous callers, and that confirmed changes and drops survive a crash.
 
 src/model.tests compares the whole server with a model that tries every schedule of a tiny depot, through crashes, new limits and drops. It also compares that depot's replies, byte for byte, with those of a twin that has no crew and no other neighbor.

@@ -329,6 +329,36 @@ test "a proposal follows its handover's name when the file's lines are moved" {
   })
 }
 
+// Stops the server, and returns what it says as it refuses to start on this file.
+fn refusal_of(file: Str) -> Text {
+  send_sigterm()
+  write_file("central.depot", file)
+  result = run_command("{plain_start} --drop-misfits")
+  expect result.exit_code == 2 and result.stdout == ""
+  result.stderr
+}
+
+fn first_lines(count: Size) -> Text { central.lines()[..count].map(line => "{line}\n").join("") }
+
+test "a file that's cut short is refused, and costs no saved proposal" {
+  with_server(() => {
+    sign_in("before", "north")
+    expect send("before", morning) == after_morning
+    cut = each(
+      first_lines(15),
+      first_lines(23),
+      first_lines(3),
+      "{first_lines(15)}gap ana.on ana.off * 48",
+    )
+    expect refusal_of(cut).contains("`end` is missing, so the file may have been cut short")
+
+    write_file("central.depot", central)
+    start([])
+    sign_in("after", "north")
+    expect send("after", "LIST") == morning_listed
+  })
+}
+
 // ## Connections
 
 test "a neighbor signs in, and has no proposals at first" {

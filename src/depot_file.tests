@@ -41,3 +41,50 @@ test "the period has to come first, and be in order" {
   text = each("", "event a\n{period_line}", "period 2027-03-02T00:00Z 2027-03-01T00:00Z")
   expect parse(text) fails Mistake { problem: :no_period, .. }
 }
+
+// ## Files that are cut short
+
+const central: Str = embed "../examples/central.depot"
+
+// Lines that are good anywhere in Central after its handovers. A cut could make some of them look
+// like another limit, or like the file's last line.
+table Extra | line: Str {
+  blank     | ""
+  comment   | "# end"
+  event     | "event end"
+  handover  | "handover end-1 end"
+  crew      | "crew cy end"
+  gap       | "gap t101 t202 * 3000 # end"
+  window    | "  window t303 * 2027-03-01T18:00Z"
+}
+
+type Extras = List<(Extra, u8)> where it.size <= 4
+
+fn central_with(extras: Extras) -> List<Str> {
+  var lines = central.lines()
+  for (extra, place) in extras {
+    if not lines.has(extra.line) { lines.insert(6 + Int(place) % (lines.size - 6), extra.line) }
+  }
+
+  lines
+}
+
+test "wherever a good file is cut, it's refused or gives the same depot" (
+  extras: Extras,
+  has_crlf: Bool,
+) {
+  text = central_with(extras).join(if has_crlf { "\r\n" } else { "\n" }) + "\n# The end.\n"
+  whole = parse(text)
+  for size in 0..text.size {
+    cut = parse(text.first_bytes(size)) catch _ { continue }
+    expect cut == whole
+  }
+}
+
+test "wherever a limit is added, the file is refused or holds it" {
+  var lines = central.lines()
+  lines.insert(each(0..=lines.size), "gap t101 t202 300 *")
+  depot = parse(lines.join("\n")) catch _ { return }
+  north = depot.shared_with("north")
+  expect depot.limits.demands.has(Demand { from: north["t101"], to: north["t202"], min: 300 })
+}

@@ -7,7 +7,7 @@
 - **May one neighbor learn of another's proposals?** Here it may not. They narrow its windows, but appear only as limits of this depot. It can still see its windows change, and so guess that someone has proposed something. Reply times show it too: `LIST` takes 0.05 ms in an empty depot, and 6 ms when seven others have full quotas. Hiding that would mean delaying every reply.
 - **How closely should a handover's name be checked for crew names?** Here only a whole name between dashes is refused. `ana2` and `t1ana` reach neighbors although `ana` is crew, and so does `t1-ana` if she's `ana-silva`. A stricter check would also refuse innocent names, such as `central` for `al`.
 - **May one neighbor hold the depot's freedom for good?** Here it may. One window can fix another neighbor's handover to the minute, and nothing expires. The operator can only drop it by editing the file so that it no longer fits. The alternative is an expiry time, or an option that drops one proposal.
-- **Should a depot's file that looks incomplete stop the server?** Here it doesn't. One that's cut short between lines is read as a depot with fewer limits, with no warning, since nothing marks its end. A mistyped neighbor, as in `handover t1 north,east`, is only logged as having no token, since that's also how a neighbor is locked out.
+- **Should a mistyped neighbor stop the server?** Here it doesn't. A mistyped neighbor, as in `handover t1 north,east`, is only logged as having no token, since that's also how a neighbor is locked out.
 
 ## Rules that must always hold
 1. **The schedule is always possible.** A proposal is accepted exactly when some schedule meets it, the depot's limits and every other standing proposal.
@@ -17,7 +17,8 @@
 5. **No reply names a crew member,** or anything else that the caller doesn't share: a private event, another neighbor, or its handovers and proposals.
 6. **Only I can change my proposals,** and once a proposal or a withdrawal is confirmed, a crash doesn't undo it.
 7. **A neighbor learns only the freedom that it's left.** Two depots that share the same handovers with it, and leave it the same choices of times before its own proposals are counted, give it the same replies. That includes which loop a refusal has.
-8. **A restart breaks no promise unasked.** Only `--drop-misfits` drops a proposal, it drops none that could be kept beside the rest, and what's left is workable.
+8. **A restart breaks no promise unasked.** Only `--drop-misfits` drops a proposal, it drops none that could be kept beside the rest, and what's left is workable. A file that's refused costs no saved proposal, even with that option.
+9. **No limit in the depot's file is ignored.** Wherever a good file is cut, the server either refuses it or holds every one of its limits.
 
 ## Other rules
 - An offer reserves nothing, and another neighbor's proposal may narrow it at any time. To fix a time, propose a window whose ends are equal.
@@ -27,6 +28,7 @@
 - A refusal gives one loop, which may not be the only one or the shortest. Each line has one end of a range, and a negative minimum is written as a maximum the other way. A demand that both sides make is shown as `ours`, and an `ours` line is one end of what the caller would be offered if it had no proposals.
 - A private event, another neighbor's handover and a name that doesn't exist all get the same `ERR unshared`.
 - The depot's file is refused if a handover's name has a crew member's name in it, as whole words between dashes. It's also refused if its limits can't all hold, with the lines that conflict.
+- A file with no `end` is refused for that, with no line number, even if it's empty. Only a line that's wrong by itself is reported first.
 - At startup, saved proposals are tried in order of neighbor and then id. One is a misfit, as a whole, if it names a handover that's no longer shared, or conflicts with the limits and those kept before it.
 - Taking a neighbor's token away leaves its proposals standing. To drop them, stop sharing its handovers.
 - A neighbor has one request in progress at a time, over all of its connections. One that waits 10 seconds for its turn gets `ERR busy`.

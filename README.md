@@ -81,6 +81,7 @@ Anything else is `ERR` and a word:
 | `crew MEMBER EVENT…` | A crew member's private events, which terms call `MEMBER.EVENT`. |
 | `event NAME…` | Other private events. |
 | a term | One of the depot's limits. |
+| `end` | It has to come last, so that a file that's cut short is refused. Only comments and blank lines may follow it. Add it to an older file that has none. |
 
 With 8,000 events, and eight neighbors that each have 250 handovers and a full quota, a reply takes about a second. So does a start, or up to about 20 seconds if thousands of proposals no longer fit. An offer can have a gap for every pair of handovers, so one for 2,000 of them can have 2 million lines and take 3 seconds.
 

@@ -21,3 +21,4 @@ window bo.off * 2027-03-01T20:00Z
 gap ana.off bo.on 0 30
 gap bo.on t303 60 120
 gap t303 bo.off 60 *
+end

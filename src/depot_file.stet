@@ -13,12 +13,15 @@ pub table Problem | message: Literal {
   undeclared      | "this names an event that no earlier line declares"
   names_crew      | "neighbors see a handover's name, so it can't have a crew member's name in it"
   impossible      | "these limits can't all hold within the period"
+  no_end          | "`end` is missing, so the file may have been cut short"
+  after_end       | "only comments and blank lines can follow `end`"
 }
 
 pub data Mistake { lines: List<Int>, problem: Problem }
 
 pub Mistake is Shown {
   fn text(self) -> Text {
+    if @lines.is_empty() { return "{@problem.message}" }
     place = if @lines.size == 1 { "line" } else { "lines" }
     "{place} {@lines.map(line => "{line}").join(", ")}: {@problem.message}"
   }
@@ -40,13 +43,17 @@ type Draft {
 pub fn parse(text: Str) -> Depot {
   claim if succeeds { result.is_sound() }
 
-  var period: Period? = none, draft = Draft {}
+  var period: Period? = none, draft = Draft {}, has_ended = false
   for index, line in text.lines() {
     words = line.cut('#').0.words().list()
     if words.is_empty() { continue }
     {
+      if has_ended { fail Problem.after_end }
       if period is none {
         period = parse_period(words) else fail Problem.no_period
+      } else if words[0] == "end" {
+        if words.size > 1 { fail Problem.after_end }
+        has_ended = true
       } else {
         draft.add_line(words, index + 1)
       }
@@ -55,7 +62,8 @@ pub fn parse(text: Str) -> Depot {
     }
   }
 
-  draft.finish(period else fail Mistake { lines: [1], problem: :no_period })
+  if not has_ended { fail Mistake { lines: [], problem: :no_end } }
+  draft.finish(period else panic("the period comes before `end`"))
 }
 
 fn parse_period(words: [Str]) -> Period? {

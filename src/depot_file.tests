@@ -2,7 +2,7 @@ const period_line = "period 2027-03-01T00:00Z 2027-03-02T00:00Z\n"
 
 // The period is on line 1, so these lines begin at 2.
 fn mistake_in(lines: Str) -> (List<Int>, Problem)? {
-  _ = parse("{period_line}{lines}") catch e { return (e.lines, e.problem) }
+  _ = parse("{period_line}{lines}\nend") catch e { return (e.lines, e.problem) }
   none
 }
 
@@ -16,6 +16,7 @@ test "each neighbor gets just its own handovers" {
     handover t2 north east  # a junction
     gap ana.on t1 45 *
     window arrival * 2027-03-01T09:00Z
+    end
     """)
   expect depot.shared_with("north").keys() == ["t1", "t2"]
   expect depot.shared_with("east").keys() == ["t2"]
@@ -23,23 +24,33 @@ test "each neighbor gets just its own handovers" {
 }
 
 test mistake_in {
-  "handover t1"                                      => ([2], :unreadable)
-  "event a b\ngap a b soon *"                        => ([3], :unreadable)
-  period_line                                        => ([2], :unreadable)
-  "crew Ana on"                                      => ([2], :bad_name)
-  "handover ana.on north"                            => ([2], :bad_name)
-  "event t1\nhandover t1 north"                      => ([3], :repeated)
-  "event a\ngap a b 0 5\nevent b"                    => ([3], :undeclared)
-  "handover t1-mary-ann north\ncrew mary-ann on"     => ([2], :names_crew)
-  "crew al on\nhandover al north"                    => ([3], :names_crew)
-  "crew al on\nhandover central north"               => none
+  "handover t1"                             => ([2], :unreadable)
+  "event a b\ngap a b soon *"               => ([3], :unreadable)
+  period_line                               => ([2], :unreadable)
+  "crew Ana on"                             => ([2], :bad_name)
+  "handover ana.on north"                   => ([2], :bad_name)
+  "event t1\nhandover t1 north"             => ([3], :repeated)
+  "event a\ngap a b 0 5\nevent b"           => ([3], :undeclared)
+  "handover t1-mary-ann north\ncrew mary-ann on" => ([2], :names_crew)
+  "crew al on\nhandover al north"           => ([3], :names_crew)
+  "crew al on\nhandover central north"      => none
   "event a b\ngap a b 9 *\ngap a b 1 *\ngap a b * 8" => ([3, 5], :impossible)
-  "event a\nwindow a 2027-03-02T00:01Z *"            => ([3], :impossible)
+  "event a\nwindow a 2027-03-02T00:01Z *"   => ([3], :impossible)
+  "end\n\nevent a"                          => ([4], :after_end)
+  "end"                                     => ([3], :after_end)
+  "end now"                                 => ([2], :after_end)
+  "event end\ncrew end end\nwindow end * *" => none
+  "handover end end"                        => none
 }
 
 test "the period has to come first, and be in order" {
-  text = each("", "event a\n{period_line}", "period 2027-03-02T00:00Z 2027-03-01T00:00Z")
-  expect parse(text) fails Mistake { problem: :no_period, .. }
+  text = each("", "event a\n{period_line}", "period 2027-03-02T00:00Z 2027-03-01T00:00Z\n")
+  expect parse("{text}end") fails Mistake { problem: :no_period, .. }
+}
+
+test "a file with no `end` is refused for that, even if it's empty or its limits can't hold" {
+  text = each("", "# end\n", period_line, "{period_line}event end\ngap end end 1 *\n")
+  expect parse(text) fails Mistake { problem: :no_end, .. }
 }
 
 // ## Files that are cut short

@@ -219,10 +219,12 @@ test "whatever fails, a confirmed withdrawal is kept" {
 
 // ## The depot's file
 
+fn central_with(limit: Str) -> Text { central.replace("\nend\n", "\n{limit}\nend\n") }
+
 test "the server doesn't start with limits that can't hold" {
   with_server(() => {
     send_sigterm()
-    write_file("central.depot", "{central}gap ana.on ana.off * 300\n")
+    write_file("central.depot", central_with("gap ana.on ana.off * 300"))
     result = run_command("--depot central.depot --listen 127.0.0.1:8090")
     expect result.exit_code == 2
     expect result.stderr.contains("lines 11, 12, 13, 14, 15, 24: these limits can't all hold")
@@ -236,7 +238,7 @@ test "a proposal that new limits rule out is only dropped if the operator says s
     expect send("east", "PROPOSE late window t303 2027-03-01T14:00Z *").starts_with("OK 1")
     send_sigterm()
 
-    write_file("central.depot", "{central}window ana.on * 2027-03-01T07:00Z\n")
+    write_file("central.depot", central_with("window ana.on * 2027-03-01T07:00Z"))
     result = run_command("--depot central.depot --listen 127.0.0.1:8090")
     expect result.exit_code == 2 and result.stderr.contains("proposal morning from north no longer")
 
@@ -250,7 +252,7 @@ test "a proposal that new limits rule out is only dropped if the operator says s
 const plain_start = "--depot central.depot --listen 127.0.0.1:8090"
 
 // Each proposal fits these limits by itself, but they no longer fit together.
-const later_relief = "{central}gap t101 t303 480 *\n"
+const later_relief = central_with("gap t101 t303 480 *")
 
 // Leaves the server stopped, with North's proposal as a misfit.
 fn save_proposals_and_change_limits() {
@@ -356,6 +358,23 @@ test "a file that's cut short is refused, and costs no saved proposal" {
     start([])
     sign_in("after", "north")
     expect send("after", "LIST") == morning_listed
+  })
+}
+
+test "`end` needs no line break, and comments may follow it" {
+  with_server(() => {
+    ending = each("end", "end  # of the export\n\n# That was all.\n")
+    write_file("central.depot", "{first_lines(23)}{ending}")
+    start([])
+    sign_in("north", "north")
+    expect send("north", "SHOW") == open_to_north
+  })
+}
+
+test "anything else after `end` is refused with its line" {
+  with_server(() => {
+    (ending, line) = each(("end\ngap t101 t202 300 *", 25), ("end\nend", 25), ("end now", 24))
+    expect refusal_of("{first_lines(23)}{ending}\n").contains("line {line}: only comments")
   })
 }
 

@@ -199,6 +199,7 @@ fn depot_text(own: [Limit]) -> Text {
     handover c north east
     handover d east
     {written(own, "\n")}
+    end
     """
 }
 
@@ -339,6 +340,7 @@ test "a neighbor can't tell a depot from a twin that has only the same freedom" 
     handover b north
     handover c north
     {expected_offer(:north, limits).lines()[1..].join("\n")}
+    end
     """
   depot = depot_text(own)
   files: List<(Str, [u8])> = [("depot", depot), ("twin", twin)]

@@ -90,7 +90,7 @@ test "the most extreme times and gaps are explained" {
 
 // Returns what North is told when its only proposal is refused by a depot with these lines.
 fn refusal_by(lines: [Str], text: Str) -> Conflict {
-  conflict(depot_file.parse(lines.join("\n")), [proposal("north", "p", text)], "north")
+  conflict(depot_file.parse("{lines.join("\n")}\nend"), [proposal("north", "p", text)], "north")
     else panic("no loop")
 }
 
@@ -123,7 +123,7 @@ test "every proposal gets a reply, however far its times and gaps reach" (drawn:
     "0000-01-01T00:00Z 0000-01-01T00:00Z",
     "9999-12-31T00:00Z 9999-12-31T23:59Z",
   )
-  depot = depot_file.parse("period {period}\n{three_handovers}")
+  depot = depot_file.parse("period {period}\n{three_handovers}\nend")
   asked = drawn.map(far => match far {
     :window(event, date, is_earliest) => if is_earliest {
       "window {event.name} {date}T23:59Z *"

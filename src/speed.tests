@@ -33,7 +33,7 @@ fn relay(crew_count: Size) -> Depot {
     previous = "d{crew}.off"
   }
 
-  depot_file.parse((lines + ["gap {previous} last 2 5"]).join("\n"))
+  depot_file.parse((lines + ["gap {previous} last 2 5", "end"]).join("\n"))
 }
 
 test "one neighbor's late window doesn't slow another's requests" {
@@ -110,7 +110,7 @@ fn junction(last_neighbor: Str, more_lines: Str) -> Depot {
     lines.push("gap d{n}.rest d{n}.off 3 5\ngap d{n}.off t{n} 2 5")
   }
 
-  depot_file.parse("{lines.join("\n")}\n{more_lines}")
+  depot_file.parse("{lines.join("\n")}\n{more_lines}\nend")
 }
 
 // Each neighbor has this many proposals. `term_for` is given the number of one of its handovers.

@@ -49,7 +49,7 @@ def depot_file():
         pairs = [(on, first), (first, rest), (rest, second), (second, off), (on, off)]
         limits += [gap_near(a, b, 20) for a, b in pairs]
     rng.shuffle(limits)
-    return "\n".join(lines + limits)
+    return "\n".join(lines + limits + ["end"])
 
 
 def start():

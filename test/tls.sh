@@ -7,7 +7,7 @@ if ! command -v openssl >/dev/null; then
 fi
 
 openssl req -x509 -newkey rsa:2048 -nodes -subj /CN=localhost -keyout key.pem -out cert.pem 2>/dev/null
-printf 'period 2027-03-01T00:00Z 2027-03-02T00:00Z\nhandover t1 north\n' >depot
+printf 'period 2027-03-01T00:00Z 2027-03-02T00:00Z\nhandover t1 north\nend\n' >depot
 TOKENS=north:north-0123456789abcdef timeout 60 "$PROGRAM" --depot depot --listen "127.0.0.1:$PORT" \
   --cert cert.pem --key key.pem >out &
 server=$!

@@ -378,6 +378,32 @@ test "anything else after `end` is refused with its line" {
   })
 }
 
+test "a neighbor that isn't a name is refused, whatever TOKENS holds, and costs no saved proposal" {
+  with_server(() => {
+    start(["{tokens},North:other-0123456789abcdef"])
+    sign_in("before", "north")
+    expect send("before", morning) == after_morning
+    mistyped = central.replace("t101 north", "t101 {each("north,east", "North", "north East")}")
+    expect refusal_of(mistyped).contains("line 4: a name is 1 to 64 lower-case letters")
+
+    write_file("central.depot", central)
+    start([])
+    sign_in("after", "north")
+    expect send("after", "LIST") == morning_listed
+  })
+}
+
+test "a neighbor that has no token is only logged" {
+  with_server(() => {
+    write_file("central.depot", central.replace("t101 north", "t101 north west"))
+    since = checkpoint()
+    start([])
+    expect since.log_lines().any(line => line.contains("west") and line.contains("can't call"))
+    sign_in("north", "north")
+    expect send("north", "SHOW") == open_to_north
+  })
+}
+
 // ## Connections
 
 test "a neighbor signs in, and has no proposals at first" {

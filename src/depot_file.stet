@@ -40,8 +40,13 @@ type Draft {
     every name, event in shared { 1 <= event <= @events.size and terms.is_word(name) }
   }
 
+  claim every neighbor, _ in @handovers { names.is_name(neighbor) }
+
 pub fn parse(text: Str) -> Depot {
   claim if succeeds { result.is_sound() }
+  claim if succeeds {
+    every neighbor, _ in result.handovers { names.is_name(neighbor) }
+  }
 
   var period: Period? = none, draft = Draft {}, has_ended = false
   for index, line in text.lines() {

@@ -53,6 +53,31 @@ test "a file with no `end` is refused for that, even if it's empty or its limits
   expect parse(text) fails Mistake { problem: :no_end, .. }
 }
 
+test "wherever a name is declared, it's accepted just if it's well formed" {
+  line = each(
+    "handover ? north",
+    "handover t1 ?",
+    "handover t1 north ? east",
+    "crew ? on",
+    "crew bo on ?",
+    "event ?",
+    "event a ?",
+  )
+  (name, is_good) = each(
+    ("7", true),
+    ("north-2", true),
+    ("x".repeat(64), true),
+    ("x".repeat(65), false),
+    ("North", false),
+    ("north,", false),
+    ("north;east", false),
+    ("north.east", false),
+    ("north\u{a0}east", false),
+    ("*", false),
+  )
+  expect mistake_in(line.replace("?", name)) == if is_good { none } else { ([2], :bad_name) }
+}
+
 // ## Files that are cut short
 
 const central: Str = embed "../examples/central.depot"

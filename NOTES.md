@@ -7,7 +7,6 @@
 - **May one neighbor learn of another's proposals?** Here it may not. They narrow its windows, but appear only as limits of this depot. It can still see its windows change, and so guess that someone has proposed something. Reply times show it too: `LIST` takes 0.05 ms in an empty depot, and 6 ms when seven others have full quotas. Hiding that would mean delaying every reply.
 - **How closely should a handover's name be checked for crew names?** Here only a whole name between dashes is refused. `ana2` and `t1ana` reach neighbors although `ana` is crew, and so does `t1-ana` if she's `ana-silva`. A stricter check would also refuse innocent names, such as `central` for `al`.
 - **May one neighbor hold the depot's freedom for good?** Here it may. One window can fix another neighbor's handover to the minute, and nothing expires. The operator can only drop it by editing the file so that it no longer fits. The alternative is an expiry time, or an option that drops one proposal.
-- **Should a mistyped neighbor stop the server?** Here it doesn't. A mistyped neighbor, as in `handover t1 north,east`, is only logged as having no token, since that's also how a neighbor is locked out.
 
 ## Rules that must always hold
 1. **The schedule is always possible.** A proposal is accepted exactly when some schedule meets it, the depot's limits and every other standing proposal.

@@ -77,7 +77,7 @@ Anything else is `ERR` and a word:
 | Line | Meaning |
 |-|-|
 | `period FIRST LAST` | Every event happens between these times. It has to come first. |
-| `handover NAME NEIGHBOR…` | An event that's shared with those neighbors. |
+| `handover NAME NEIGHBOR…` | An event that's shared with those neighbors. Each has to be a name, whatever `TOKENS` holds. One that has no token is only logged, since that's how a neighbor is locked out. |
 | `crew MEMBER EVENT…` | A crew member's private events, which terms call `MEMBER.EVENT`. |
 | `event NAME…` | Other private events. |
 | a term | One of the depot's limits. |

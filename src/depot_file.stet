@@ -82,7 +82,9 @@ fn Draft.add_line(edit self, words: [Str], line: Int) {
     ["handover", name, _, ..] => {
       event = @declare(checked(name))
       @handover_lines[name] = line
-      for neighbor in words[2..] { @handovers.get_or_insert(neighbor, Map()).put(name, event) }
+      for neighbor in words[2..] {
+        @handovers.get_or_insert(checked(neighbor), Map()).put(name, event)
+      }
     }
     ["crew", member, _, ..] => {
       @crew.add(checked(member))

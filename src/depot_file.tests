@@ -43,6 +43,17 @@ test mistake_in {
   "handover end end"                        => none
 }
 
+test "the earliest handover that names crew is reported, with the earliest crew line for it" {
+  lines = """
+    crew bo on
+    crew ana-silva on
+    handover t1 north
+    handover bo2-silva north
+    handover ana3 north
+    """
+  expect mistake_in(lines) == ([2, 5], :names_crew)
+}
+
 test "the period has to come first, and be in order" {
   text = each("", "event a\n{period_line}", "period 2027-03-02T00:00Z 2027-03-01T00:00Z\n")
   expect parse("{text}end") fails Mistake { problem: :no_period, .. }

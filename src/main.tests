@@ -404,6 +404,41 @@ test "a neighbor that has no token is only logged" {
   })
 }
 
+fn small_file(handover: Str, member: Str) -> Text {
+  "period 2027-03-01T00:00Z 2027-03-02T00:00Z\nhandover {handover} north\ncrew {member} on\nend\n"
+}
+
+test "a handover that would give away a crew member's name is refused" {
+  with_server(() => {
+    (handover, member) = each(
+      ("t1-ana", "ana-silva"),
+      ("silva9", "ana-silva"),
+      ("ana2", "ana"),
+      ("t1ana", "ana"),
+      ("t1-ana", "ana2"),
+      ("t1bo", "bo"),
+      ("t-101", "101"),
+    )
+    expect refusal_of(small_file(handover, member)).contains("lines 2, 3: neighbors see")
+  })
+}
+
+test "a handover that has no word of a crew member's name is offered" {
+  with_server(() => {
+    (handover, member) = each(
+      ("central", "al"),
+      ("anasilva", "ana-silva"),
+      ("t101", "t7"),
+      ("t101", "101"),
+      ("end", "ana"),
+    )
+    write_file("central.depot", small_file(handover, member))
+    start([])
+    sign_in("north", "north")
+    expect send("north", "SHOW") == "OK 1\nwindow {handover} 2027-03-01T00:00Z 2027-03-02T00:00Z"
+  })
+}
+
 // ## Connections
 
 test "a neighbor signs in, and has no proposals at first" {

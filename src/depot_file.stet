@@ -48,9 +48,20 @@ pub fn parse(text: Str) -> Depot {
     every neighbor, _ in result.handovers { names.is_name(neighbor) }
   }
 
+  // No handover has a word in common with the member on any of the file's crew lines.
+  claim if succeeds {
+    every line in text.lines() {
+      if words_on(line) is ["crew", member, ..] {
+        every _, shared in result.handovers {
+          every name, _ in shared { not names.share_a_word(name, member) }
+        }
+      }
+    }
+  }
+
   var period: Period? = none, draft = Draft {}, has_ended = false
   for index, line in text.lines() {
-    words = line.cut('#').0.words().list()
+    words = words_on(line)
     if words.is_empty() { continue }
     {
       if has_ended { fail Problem.after_end }
@@ -70,6 +81,8 @@ pub fn parse(text: Str) -> Depot {
   if not has_ended { fail Mistake { lines: [], problem: :no_end } }
   draft.finish(period else panic("the period comes before `end`"))
 }
+
+fn words_on(line: Str) -> List<Str> { line.cut('#').0.words().list() }
 
 fn parse_period(words: [Str]) -> Period? {
   ["period", first, last] = words else return none

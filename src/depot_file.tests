@@ -135,3 +135,79 @@ test "wherever a limit is added, the file is refused or holds it" {
   north = depot.shared_with("north")
   expect depot.limits.demands.has(Demand { from: north["t101"], to: north["t202"], min: 300 })
 }
+
+// ## Crew members' names
+
+// With so few pieces, drawn names often have a part in common.
+table Piece | text: Str {
+  a         | "a"
+  an        | "an"
+  zo        | "zo"
+  digit     | "1"
+  dash      | "-"
+}
+
+type Pieces = List<Piece> where 1 <= it.size <= 5
+type Declaration = handover(Pieces) | crew(Pieces)
+type Declarations = List<Declaration> where it.size <= 8
+
+fn spelled(pieces: Pieces) -> Text { pieces.map(piece => piece.text).join("") }
+
+fn model_words(name: Str) -> List<Text> {
+  var spaced = ""
+  for c in name.chars {
+    spaced.push_char(if c is '0'..='9' | '-' { ' ' } else { c })
+  }
+
+  spaced.words().map(word => Text(word)).filter(word => word.size >= 2)
+}
+
+fn model_clash(handover: Str, member: Str) -> Bool {
+  "-{handover}-".contains("-{member}-")
+    or model_words(handover).any(word => model_words(member).has(word))
+}
+
+// Tries every handover with every crew line, in order.
+fn model_mistake(declared: [Declaration]) -> (List<Int>, Problem)? {
+  for i, first in declared {
+    for j, second in declared {
+      if (first, second) is (:handover(name), :crew(member))
+          and model_clash(spelled(name), spelled(member)) {
+        return ([min(i, j) + 2, max(i, j) + 2], :names_crew)
+      }
+    }
+  }
+
+  none
+}
+
+test "a file is refused just if a handover clashes with a crew member" (drawn: Declarations) {
+  // A member may have several lines, but a handover can't be declared twice.
+  var declared = List<Declaration>(), lines = List<Text>()
+  for i, declaration in drawn {
+    line = match declaration {
+      :handover(name) => "handover {spelled(name)} north"
+      :crew(member) => "crew {spelled(member)} duty{i}"
+    }
+
+    if lines.has(line) { continue }
+    lines.push(line)
+    declared.push(declaration)
+  }
+
+  expect mistake_in(lines.join("\n")) == model_mistake(declared)
+}
+
+test "every pair of short names clashes just if the model says so" {
+  var short: List<Text> = [""]
+  for _ in 0..3 {
+    short = [""] + short.flat_map(name => Piece.all.map(last => name + last.text))
+  }
+
+  for handover in short[1..] {
+    for member in short[1..] {
+      found = mistake_in("crew {member} on\nhandover {handover} north")
+      expect (found is not none) == model_clash(handover, member)
+    }
+  }
+}

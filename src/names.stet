@@ -14,3 +14,22 @@ test is_name {
   "ana.on"       => false
   "T101"         => false
 }
+
+// A word of a name is a whole run of two or more letters.
+spec fn is_word_at(name: [u8], start: Int, end: Int) -> Bool {
+  0 <= start
+    and start + 2 <= end <= name.size
+    and (every at in start..end { name[at].is_letter() })
+    and (start == 0 or not name[start - 1].is_letter())
+    and (end == name.size or not name[end].is_letter())
+}
+
+pub spec fn has_word(name: [u8], word: [u8]) -> Bool {
+  any start in 0..name.size {
+    is_word_at(name, start, start + word.size) and name[start..start + word.size] == word
+  }
+}
+
+pub spec fn share_a_word(first: [u8], second: [u8]) -> Bool {
+  any word: Text { has_word(first, word) and has_word(second, word) }
+}

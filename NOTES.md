@@ -5,7 +5,6 @@
 - **What if the depot's limits change, and an accepted proposal no longer fits?** The server refuses to start and names the proposal, since the depot has promised it. The operator can choose to drop it. The neighbor isn't told, and finds out by asking.
 - **Does the server call its neighbors?** The spec has only calls that come in, so it never calls out. A reply's lines are written as a proposal's terms are, so that a caller can pass them on to its own depot's server.
 - **May one neighbor learn of another's proposals?** Here it may not. They narrow its windows, but appear only as limits of this depot. It can still see its windows change, and so guess that someone has proposed something. Reply times show it too: `LIST` takes 0.05 ms in an empty depot, and 6 ms when seven others have full quotas. Hiding that would mean delaying every reply.
-- **How closely should a handover's name be checked for crew names?** Here only a whole name between dashes is refused. `ana2` and `t1ana` reach neighbors although `ana` is crew, and so does `t1-ana` if she's `ana-silva`. A stricter check would also refuse innocent names, such as `central` for `al`.
 - **May one neighbor hold the depot's freedom for good?** Here it may. One window can fix another neighbor's handover to the minute, and nothing expires. The operator can only drop it by editing the file so that it no longer fits. The alternative is an expiry time, or an option that drops one proposal.
 
 ## Rules that must always hold
@@ -13,7 +12,7 @@
 2. **A refusal changes nothing,** and comes with a loop of demands that really can't all hold.
 3. **Windows and gaps are exact.** Every minute inside one is workable, and no minute outside it is.
 4. **Withdrawing gives back exactly what the proposal took.** Every reply is then what it would be if that proposal had never been made.
-5. **No reply names a crew member,** or anything else that the caller doesn't share: a private event, another neighbor, or its handovers and proposals.
+5. **No reply names a crew member,** or anything else that the caller doesn't share: a private event, another neighbor, or its handovers and proposals. So no reply has a handover that has a word in common with a crew member's name.
 6. **Only I can change my proposals,** and once a proposal or a withdrawal is confirmed, a crash doesn't undo it.
 7. **A neighbor learns only the freedom that it's left.** Two depots that share the same handovers with it, and leave it the same choices of times before its own proposals are counted, give it the same replies. That includes which loop a refusal has.
 8. **A restart breaks no promise unasked.** Only `--drop-misfits` drops a proposal, it drops none that could be kept beside the rest, and what's left is workable. A file that's refused costs no saved proposal, even with that option.
@@ -26,7 +25,7 @@
 - A term whose minimum is over its maximum is refused with a loop, like any other impossible demand.
 - A refusal gives one loop, which may not be the only one or the shortest. Each line has one end of a range, and a negative minimum is written as a maximum the other way. A demand that both sides make is shown as `ours`, and an `ours` line is one end of what the caller would be offered if it had no proposals.
 - A private event, another neighbor's handover and a name that doesn't exist all get the same `ERR unshared`.
-- The depot's file is refused if a handover's name has a crew member's name in it, as whole words between dashes. It's also refused if its limits can't all hold, with the lines that conflict.
+- The depot's file is refused if its limits can't all hold, with the lines that conflict.
 - A file with no `end` is refused for that, with no line number, even if it's empty. Only a line that's wrong by itself is reported first.
 - At startup, saved proposals are tried in order of neighbor and then id. One is a misfit, as a whole, if it names a handover that's no longer shared, or conflicts with the limits and those kept before it.
 - Taking a neighbor's token away leaves its proposals standing. To drop them, stop sharing its handovers.

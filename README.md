@@ -83,6 +83,8 @@ Anything else is `ERR` and a word:
 | a term | One of the depot's limits. |
 | `end` | It has to come last, so that a file that's cut short is refused. Only comments and blank lines may follow it. Add it to an older file that has none. |
 
+Neighbors see a handover's name, so the file is refused if a handover's name and a crew member's have a word in common, whichever comes first. A *word* is a whole run of two or more letters, ended by a digit, a dash or either end of the name. So `ana-silva` rules out `t1-ana`, `t1ana` and `silva9`, but `al` doesn't rule out `central`. The file is also refused if a crew member's whole name stands between a handover's dashes or ends, as `101` does in `t-101`. The message gives two lines, the lower first: that of the earliest such handover, and the earliest `crew` line that it clashes with. **A name that's run together with other letters, as in `anasilva`, isn't caught.**
+
 With 8,000 events, and eight neighbors that each have 250 handovers and a full quota, a reply takes about a second. So does a start, or up to about 20 seconds if thousands of proposals no longer fit. An offer can have a gap for every pair of handovers, so one for 2,000 of them can have 2 million lines and take 3 seconds.
 
 ## What's proved
@@ -109,6 +111,7 @@ These hold for the depot's limits as they were read, and for requests that run t
 
 **Startup** (src/misfits.stet, src/histories.stet, src/main.stet)
 - A depot's file is only accepted if the limits that were read can all hold.
+- In a file that's accepted, no handover has a word in common with the member on any `crew` line, and each neighbor is a name.
 - The misfits are just the proposals that don't fit with the limits and those kept before them. None of them could be kept beside the rest. Dropping them removes nothing else and leaves a workable schedule, so the next start on that file finds none.
 - No neighbor is served until that check has run. It drops nothing but the misfits that it found, and only if it's told that it may.
 
@@ -120,7 +123,7 @@ These hold for the depot's limits as they were read, and for requests that run t
 
 **Only tested:**
 - Reading the depot's file, and recording and looking up who shares what. Reading a request's line, and writing `LIST`.
-- That a handover isn't named after a crew member. Only a whole name between dashes is caught, so for `ana` the file is refused with `t1-ana`, but not with `ana2`.
+- That a crew member's name that has no word, such as `101`, is caught, that no other handover's name is refused, and which lines the message gives.
 - That a connection passes the saved proposals to the proved functions and sends what they return, that the store lists them in order of neighbor and id, and that the startup check gets `--drop-misfits` and carries the drop out.
 - That the searches end and never panic, and how long they take (src/speed.tests).
 - The token check, TLS, time limits, simultaneous callers, and that confirmed changes and drops survive a crash.

@@ -11,7 +11,7 @@ pub table Problem | message: Literal {
   bad_name        | "a name is 1 to 64 lower-case letters, digits and dashes"
   repeated        | "an event already has that name"
   undeclared      | "this names an event that no earlier line declares"
-  names_crew      | "neighbors see a handover's name, so it can't have a crew member's name in it"
+  names_crew      | "neighbors see a handover's name, so it can't have a crew member's name in it, or a word of one"
   impossible      | "these limits can't all hold within the period"
   no_end          | "`end` is missing, so the file may have been cut short"
   after_end       | "only comments and blank lines can follow `end`"
@@ -30,7 +30,8 @@ pub Mistake is Shown {
 // What the lines so far have said.
 type Draft {
   events: Map<Text, Event> = Map(),
-  crew: Set<Text> = Set(),
+  // The first line for each member's name, and for each word of one.
+  crew_lines: Map<Text, Int> = Map(),
   handovers: Map<Text, Handovers> = Map(),
   handover_lines: Map<Text, Int> = Map(),
   demands: List<Demand> = [],
@@ -41,6 +42,15 @@ type Draft {
   }
 
   claim every neighbor, _ in @handovers { names.is_name(neighbor) }
+  claim every _, shared in @handovers {
+    every name, _ in shared { @handover_lines.has(name) }
+  }
+
+spec fn Draft.has_words_of(self, member: [u8]) -> Bool {
+  every word: Text {
+    if names.has_word(member, word) { @crew_lines.has(word) }
+  }
+}
 
 pub fn parse(text: Str) -> Depot {
   claim if succeeds { result.is_sound() }
@@ -61,6 +71,10 @@ pub fn parse(text: Str) -> Depot {
 
   var period: Period? = none, draft = Draft {}, has_ended = false
   for index, line in text.lines() {
+    invariant every earlier in text.lines()[..index] {
+      if words_on(earlier) is ["crew", member, ..] { draft.has_words_of(member) }
+    }
+
     words = words_on(line)
     if words.is_empty() { continue }
     {
@@ -91,6 +105,9 @@ fn parse_period(words: [Str]) -> Period? {
 }
 
 fn Draft.add_line(edit self, words: [Str], line: Int) {
+  claim every word, _ in old @crew_lines { @crew_lines.has(word) }
+  claim if succeeds and words is ["crew", member, ..] { @has_words_of(member) }
+
   match words {
     ["handover", name, _, ..] => {
       event = @declare(checked(name))
@@ -100,7 +117,8 @@ fn Draft.add_line(edit self, words: [Str], line: Int) {
       }
     }
     ["crew", member, _, ..] => {
-      @crew.add(checked(member))
+      _ = @crew_lines.get_or_insert(checked(member), line)
+      for word in names.words(member) { _ = @crew_lines.get_or_insert(word, line) }
       for name in words[2..] { _ = @declare("{member}.{checked(name)}") }
     }
     ["event", _, ..] => for name in words[1..] { _ = @declare(checked(name)) }
@@ -125,9 +143,16 @@ fn Draft.declare(edit self, name: Str) -> Event {
 
 fn Draft.finish(self, period: Period) -> Depot {
   claim if succeeds { result.is_sound() }
+  claim if succeeds {
+    every name, _ in @handover_lines {
+      every word, _ in @crew_lines { not names.has_word(name, word) }
+    }
+  }
 
   for name, line in @handover_lines {
-    if @names_crew(name) { fail Mistake { lines: [line], problem: :names_crew } }
+    if @crew_line_named_by(name) is some(crew_line) {
+      fail Mistake { lines: [line, crew_line].sorted(), problem: :names_crew }
+    }
   }
 
   var limits = Network(@events.size, period)
@@ -141,10 +166,18 @@ fn Draft.finish(self, period: Period) -> Depot {
   Depot { limits, handovers: @handovers }
 }
 
-// Only whole words count, so that al doesn't rule out central.
-fn Draft.names_crew(self, handover: Str) -> Bool {
-  words = handover.split('-').list()
-  any first in 0..words.size {
-    any end in first + 1..words.size + 1 { @crew.has(words[first..end].join("-")) }
+// Returns the earliest crew line whose member has a word in common with the handover, or has a
+// whole name that's between its dashes. That catches a name with no word, such as 101.
+fn Draft.crew_line_named_by(self, handover: Str) -> Int? {
+  claim if result is none {
+    every word, _ in @crew_lines { not names.has_word(handover, word) }
   }
+
+  var pieces = names.words(handover)
+  parts = handover.split('-').list()
+  for first in 0..parts.size {
+    for last in first..parts.size { pieces.push(parts[first..last + 1].join("-")) }
+  }
+
+  pieces.filter_map(piece => @crew_lines.get(piece)).min()
 }

@@ -31,8 +31,8 @@ test mistake_in {
   "handover ana.on north"                   => ([2], :bad_name)
   "event t1\nhandover t1 north"             => ([3], :repeated)
   "event a\ngap a b 0 5\nevent b"           => ([3], :undeclared)
-  "handover t1-mary-ann north\ncrew mary-ann on" => ([2], :names_crew)
-  "crew al on\nhandover al north"           => ([3], :names_crew)
+  "handover t1-mary-ann north\ncrew mary-ann on" => ([2, 3], :names_crew)
+  "crew al on\nhandover al north"           => ([2, 3], :names_crew)
   "crew al on\nhandover central north"      => none
   "event a b\ngap a b 9 *\ngap a b 1 *\ngap a b * 8" => ([3, 5], :impossible)
   "event a\nwindow a 2027-03-02T00:01Z *"   => ([3], :impossible)

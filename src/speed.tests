@@ -14,6 +14,29 @@ fn proposal(neighbor: Str, id: Str, text: Str) -> Proposal {
   Proposal { neighbor, id: Name.of(id) else panic("not an id"), terms: [term] }
 }
 
+// ## Reading the depot's file
+
+// A different word for each number.
+fn in_letters(n: Int) -> Text {
+  "{n}".bytes.map(digit => "{Char(digit - '0' + 'a')}").join("")
+}
+
+test "many handovers are quickly checked against many crew members" {
+  set_time_limit(30s)
+  var lines: List<Text> = ["period 2027-01-01T00:00Z 2028-01-01T00:00Z"]
+  for n in 0..30_000 {
+    lines.push("handover train-t{in_letters(n)}-{n} north")
+    lines.push("crew driver-d{in_letters(n)} on")
+  }
+
+  text = lines.join("\n")
+  expect depot_file.parse("{text}\nend").shared_with("north").size == 30_000
+  expect depot_file.parse("{text}\nhandover t1driver north\nend") fails depot_file.Mistake {
+    lines: [3, 60_002],
+    problem: :names_crew,
+  }
+}
+
 // ## Finding a schedule
 
 // Each crew relieves the one before, from the handover `first` until the handover `last`.

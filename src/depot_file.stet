@@ -41,7 +41,7 @@ type Draft {
     every name, event in shared { 1 <= event <= @events.size and terms.is_word(name) }
   }
 
-  claim every neighbor, _ in @handovers { names.is_name(neighbor) }
+  claim every neighbor, _ in @handovers { Name.of(neighbor) is not none }
   claim every _, shared in @handovers {
     every name, _ in shared { @handover_lines.has(name) }
   }
@@ -55,7 +55,7 @@ spec fn Draft.has_words_of(self, member: [u8]) -> Bool {
 pub fn parse(text: Str) -> Depot {
   claim if succeeds { result.is_sound() }
   claim if succeeds {
-    every neighbor, _ in result.handovers { names.is_name(neighbor) }
+    every neighbor, _ in result.handovers { Name.of(neighbor) is not none }
   }
 
   // No handover has a word in common with the member on any of the file's crew lines.

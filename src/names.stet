@@ -2,7 +2,7 @@
 
 pub type Name = Text where is_name(it)
 
-pub fn is_name(text: Str) -> Bool {
+fn is_name(text: Str) -> Bool {
   1 <= text.size <= 64 and text.bytes.all(c => c is 'a'..='z' | '0'..='9' | '-')
 }
 

@@ -113,6 +113,7 @@ These hold for the depot's limits as they were read, and for requests that run t
 - A depot's file is only accepted if the limits that were read can all hold.
 - In a file that's accepted, no handover has a word in common with the member on any `crew` line, and each neighbor is a name.
 - The misfits are just the proposals that don't fit with the limits and those kept before them. None of them could be kept beside the rest. Dropping them removes nothing else and leaves a workable schedule, so the next start on that file finds none.
+- That check only runs on a file that was accepted, so a refused file costs no saved proposal.
 - No neighbor is served until that check has run. It drops nothing but the misfits that it found, and only if it's told that it may.
 
 **Lines and callers** (src/protocol.stet, src/terms.stet, src/talk.stet)
@@ -122,7 +123,8 @@ These hold for the depot's limits as they were read, and for requests that run t
 **Checked on every call:** a search that finds a schedule has left no event waiting. A loop that it finds is closed, is made of demands that it was given, and adds up to more than it leaves, and each of its demands has a source. The claims on verdicts, loops and misfits rest on those checks. An offer is only made if the standing proposals are workable. If a check fails, the request ends with no reply, or the server doesn't start.
 
 **Only tested:**
-- Reading the depot's file, and recording and looking up who shares what. Reading a request's line, and writing `LIST`.
+- That a depot's file that's cut short is refused or gives the same depot, and that nothing after `end` is ignored.
+- Reading the depot's limits and splitting its lines into words, and recording and looking up who shares what. Reading a request's line, and writing `LIST`.
 - That a crew member's name that has no word, such as `101`, is caught, that no other handover's name is refused, and which lines the message gives.
 - That a connection passes the saved proposals to the proved functions and sends what they return, that the store lists them in order of neighbor and id, and that the startup check gets `--drop-misfits` and carries the drop out.
 - That the searches end and never panic, and how long they take (src/speed.tests).

@@ -26,6 +26,11 @@ claim never uses State.propose except [talk.respond]
 claim never uses State.withdraw except [talk.respond]
 claim never uses talk.respond except [talk.handle_connection]
 
+// That check is against a file that was accepted, so one that's refused costs no saved proposal.
+claim before check_saved_proposals(depot, _) {
+  last depot_file.parse returned accepted and accepted == depot
+}
+
 data Options is cli.Cli {
   depot: cli.File,      // the depot's own limits
   listen: net.Address,  // where neighbors connect

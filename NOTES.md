@@ -1,11 +1,7 @@
 # Notes
 
 ## Open questions about the spec
-- **Who sets the depot's own limits?** The spec doesn't say. Here the operator writes them in a file, which is read at startup. No caller can read or change them.
-- **What if the depot's limits change, and an accepted proposal no longer fits?** The server refuses to start and names the proposal, since the depot has promised it. The operator can choose to drop it. The neighbor isn't told, and finds out by asking.
-- **Does the server call its neighbors?** The spec has only calls that come in, so it never calls out. A reply's lines are written as a proposal's terms are, so that a caller can pass them on to its own depot's server.
-- **May one neighbor learn of another's proposals?** Here it may not. They narrow its windows, but appear only as limits of this depot. It can still see its windows change, and so guess that someone has proposed something. Reply times show it too: `LIST` takes 0.05 ms in an empty depot, and 6 ms when seven others have full quotas. Hiding that would mean delaying every reply.
-- **May one neighbor hold the depot's freedom for good?** Here it may. One window can fix another neighbor's handover to the minute, and nothing expires. The operator can only drop it by editing the file so that it no longer fits. The alternative is an expiry time, or an option that drops one proposal.
+None.
 
 ## Rules that must always hold
 1. **The schedule is always possible.** A proposal is accepted exactly when some schedule meets it, the depot's limits and every other standing proposal.
@@ -19,15 +15,19 @@
 9. **No limit in the depot's file is ignored.** Wherever a good file is cut, the server either refuses it or holds every one of its limits.
 
 ## Other rules
+- The operator writes the depot's limits, in a file that's read at startup. No caller can read or change them.
+- The server never calls out. A reply's lines are written as a proposal's terms are, so that a caller can pass them on to its own depot's server.
+- No neighbor is shown another's proposals. They narrow its windows, but appear only as limits of this depot. Reply times aren't disguised, so from those, or from a change in its windows, it may guess that someone has proposed something.
 - An offer reserves nothing, and another neighbor's proposal may narrow it at any time. To fix a time, propose a window whose ends are equal.
 - Each window and gap is exact by itself. Choosing a time in one may narrow the others.
-- A proposal stands until it's withdrawn or replaced. The server's clock plays no part, and nothing expires.
+- A proposal stands until it's withdrawn or replaced. It never expires, even if it fixes another neighbor's handover to the minute, and the server's clock plays no part. The operator can only drop it by editing the file so that it no longer fits.
 - A term whose minimum is over its maximum is refused with a loop, like any other impossible demand.
 - A refusal gives one loop, which may not be the only one or the shortest. Each line has one end of a range, and a negative minimum is written as a maximum the other way. A demand that both sides make is shown as `ours`, and an `ours` line is one end of what the caller would be offered if it had no proposals.
 - A private event, another neighbor's handover and a name that doesn't exist all get the same `ERR unshared`.
 - The depot's file is refused if its limits can't all hold, with the lines that conflict.
 - A file with no `end` is refused for that, with no line number, even if it's empty. Only a line that's wrong by itself is reported first.
 - At startup, saved proposals are tried in order of neighbor and then id. One is a misfit, as a whole, if it names a handover that's no longer shared, or conflicts with the limits and those kept before it.
+- A misfit stops the start, and is named, unless the operator has it dropped. Its neighbor isn't told of a drop, and finds out by asking.
 - Taking a neighbor's token away leaves its proposals standing. To drop them, stop sharing its handovers.
 - A neighbor has one request in progress at a time, over all of its connections. One that waits 10 seconds for its turn gets `ERR busy`.
 - A connection is closed after 5 idle minutes, or if a line takes over 30 seconds to arrive.

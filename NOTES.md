@@ -8,27 +8,33 @@ None.
 2. **A refusal changes nothing,** and comes with a loop of demands that really can't all hold.
 3. **Windows and gaps are exact.** Every minute inside one is workable, and no minute outside it is.
 4. **Withdrawing gives back exactly what the proposal took.** Every reply is then what it would be if that proposal had never been made.
-5. **No reply names a crew member,** or anything else that the caller doesn't share: a private event, another neighbor, or its handovers and proposals. So no reply has a handover that has a word in common with a crew member's name.
-6. **Only I can change my proposals,** and once a proposal or a withdrawal is confirmed, a crash doesn't undo it.
-7. **A neighbor learns only the freedom that it's left.** Two depots that share the same handovers with it, and leave it the same choices of times before its own proposals are counted, give it the same replies. That includes which loop a refusal has.
-8. **A restart breaks no promise unasked.** Only `--drop-misfits` drops a proposal, it drops none that could be kept beside the rest, and what's left is workable. A file that's refused costs no saved proposal, even with that option.
+5. **No reply names a crew member,** or anything else that the caller doesn't share: a private event, another neighbor, or its handovers and proposals. So no reply has a handover that has a word in common with a crew member's name. The desk sees every neighbor's handovers and proposals, but no crew member or private event either.
+6. **A proposal goes only if its neighbor withdraws or replaces it, the desk names it, or `--drop-misfits` drops it.** Once a proposal, a withdrawal or a reload's drop is confirmed, a crash doesn't undo it.
+7. **A neighbor learns only the freedom that it's left.** Two depots that share the same handovers with it, and leave it the same choices of times before its own proposals are counted, give it the same replies, if it has the same proposals and notices at both. That includes which loop a refusal has.
+8. **A restart breaks no promise unasked.** At a start, only `--drop-misfits` drops a proposal, it drops none that could be kept beside the rest, and what's left is workable. A file that's refused costs no saved proposal, even with that option.
 9. **No limit in the depot's file is ignored.** Wherever a good file is cut, the server either refuses it or holds every one of its limits.
+10. **A reload happens whole or not at all.** Each request is judged and answered wholly under the old limits or wholly under the new, so the schedule stays possible even when a proposal races a reload. `CHECK`, and a reload that's refused, change nothing.
+11. **Every drop leaves a notice, for its neighbor alone, and no crash separates them.** The notice lasts until that neighbor has a proposal with that id accepted, or withdraws that id. It takes no freedom and no quota.
 
 ## Other rules
-- The operator writes the depot's limits, in a file that's read at startup. No caller can read or change them.
+- The operator writes the depot's limits, in a file that's read at startup and at each `CHECK` or `RELOAD`. No caller can read them, and no neighbor can change them.
 - The server never calls out. A reply's lines are written as a proposal's terms are, so that a caller can pass them on to its own depot's server.
 - No neighbor is shown another's proposals. They narrow its windows, but appear only as limits of this depot. Reply times aren't disguised, so from those, or from a change in its windows, it may guess that someone has proposed something.
 - An offer reserves nothing, and another neighbor's proposal may narrow it at any time. To fix a time, propose a window whose ends are equal.
 - Each window and gap is exact by itself. Choosing a time in one may narrow the others.
-- A proposal stands until it's withdrawn or replaced. It never expires, even if it fixes another neighbor's handover to the minute, and the server's clock plays no part. The operator can only drop it by editing the file so that it no longer fits.
+- A proposal stands until it's withdrawn or replaced. It never expires, even if it fixes another neighbor's handover to the minute, and the server's clock plays no part. The desk can drop it, whether or not it fits.
 - A term whose minimum is over its maximum is refused with a loop, like any other impossible demand.
 - A refusal gives one loop, which may not be the only one or the shortest. Each line has one end of a range, and a negative minimum is written as a maximum the other way. A demand that both sides make is shown as `ours`, and an `ours` line is one end of what the caller would be offered if it had no proposals.
 - A private event, another neighbor's handover and a name that doesn't exist all get the same `ERR unshared`.
 - The depot's file is refused if its limits can't all hold, with the lines that conflict.
 - A file with no `end` is refused for that, with no line number, even if it's empty. Only a line that's wrong by itself is reported first.
 - At startup, saved proposals are tried in order of neighbor and then id. One is a misfit, as a whole, if it names a handover that's no longer shared, or conflicts with the limits and those kept before it.
-- A misfit stops the start, and is named, unless the operator has it dropped. Its neighbor isn't told of a drop, and finds out by asking.
-- Taking a neighbor's token away leaves its proposals standing. To drop them, stop sharing its handovers.
-- A neighbor has one request in progress at a time, over all of its connections. One that waits 10 seconds for its turn gets `ERR busy`.
+- A misfit stops the start, and is named, unless the operator has it dropped.
+- Taking a neighbor's token away leaves its proposals standing. To drop them, name them in a `RELOAD`, or stop sharing its handovers. Tokens are only read at startup.
+- A neighbor, or a name at the desk, has one request in progress at a time, over all of its connections. Reloads also take turns, so an older reading of the file never replaces a newer one. A request that waits 10 seconds for a turn gets `ERR busy`.
+- A notice isn't pushed to a connection that's open. It doesn't say who dropped the proposal, or why.
+- A neighbor in one of the desk's arguments has to be a name, or the request gets `ERR bad`. It needn't have a token.
+- In the desk's loop, a demand that the depot and a proposal both make is shown as the depot's. Of several lines that make it, the last is shown, and of several proposals, the first.
+- A `CHECK` reserves nothing, so a proposal or an edit that comes after it can still get the `RELOAD` refused.
 - A connection is closed after 5 idle minutes, or if a line takes over 30 seconds to arrive.
 - A gap's ends are within 9,999,999,999 minutes of 0, and a time is in the years 0 to 9999.

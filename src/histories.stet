@@ -91,7 +91,7 @@ pub fn proposing_shows_only_the_freedom(
   proof_only(is_same or not are_alike)
 }
 
-// They answer its withdrawal alike too.
+// They answer its withdrawal alike too, if it has a notice with that id at both or at neither.
 pub fn withdrawing_shows_only_the_freedom(
   edit at_a: State,
   a: Depot,
@@ -103,8 +103,10 @@ pub fn withdrawing_shows_only_the_freedom(
   claim result
 
   (before_a, before_b) = (at_a.standing(), at_b.standing())
-  spec are_alike =
-    a.is_sound() and b.is_sound() and negotiation.look_alike(a, before_a, b, before_b, neighbor)
+  spec are_alike = a.is_sound()
+    and b.is_sound()
+    and negotiation.look_alike(a, before_a, b, before_b, neighbor)
+    and at_a.notices.has((neighbor, id)) == at_b.notices.has((neighbor, id))
 
   // The neighbor has the same proposals at both, so the id is missing at both or at neither.
   proof has_key_if_listed(at_a, neighbor, id, before_a)

@@ -25,8 +25,8 @@ fn send(connection: Str, request: Str) -> Text {
   write_bytes(connection, "{request}\n", 10s).bytes().utf8_lossy().trim_end()
 }
 
-fn sign_in(connection: Str, neighbor: Str) {
-  expect send(connection, "HELLO {neighbor}-0123456789abcdef") == "OK 0"
+fn sign_in(connection: Str, neighbor: Str, notices: Str = "OK 0") {
+  expect send(connection, "HELLO {neighbor}-0123456789abcdef") == notices
 }
 
 const open_to_north = """
@@ -50,6 +50,8 @@ test "each neighbor is shown just its own handovers" {
 
 const morning = "PROPOSE morning window t101 2027-03-01T09:00Z 2027-03-01T09:30Z"
 const morning_listed = "OK 1\nmorning window t101 2027-03-01T09:00Z 2027-03-01T09:30Z"
+
+const morning_dropped = "OK 1\ndropped morning"
 
 const after_morning = """
   OK 3
@@ -243,7 +245,8 @@ test "a proposal that new limits rule out is only dropped if the operator says s
     expect result.exit_code == 2 and result.stderr.contains("proposal morning from north no longer")
 
     start(["--depot", "central.depot", "--listen", "127.0.0.1:8090", "--drop-misfits"])
-    for neighbor in ["north", "east"] { sign_in("new {neighbor}", neighbor) }
+    sign_in("new north", "north", morning_dropped)
+    sign_in("new east", "east")
     expect send("new north", "LIST") == "OK 0"
     expect send("new east", "LIST") == "OK 1\nlate window t303 2027-03-01T14:00Z *"
   })
@@ -283,7 +286,8 @@ test "a dropped proposal stays dropped after a power loss, even if the old limit
 
     write_file("central.depot", each(later_relief, central))
     start(plain_start.words().map(word => Text(word)))
-    for neighbor in ["north", "east"] { sign_in(neighbor, neighbor) }
+    sign_in("north", "north", morning_dropped)
+    sign_in("east", "east")
     expect send("north", "LIST") == "OK 0"
     expect send("east", "LIST") == "OK 1\nearly window t303 * 2027-03-01T16:00Z"
     expect send("north", "SHOW").starts_with("OK 3\nwindow t101 2027-03-01T06:45Z")
@@ -298,9 +302,54 @@ test "whatever fails during a drop, the proposals that fit are kept" {
     power_loss()
 
     start(dropping)
-    for neighbor in ["north", "east"] { sign_in(neighbor, neighbor) }
+    sign_in("north", "north", morning_dropped)
+    sign_in("east", "east")
     expect send("north", "LIST") == "OK 0"
     expect send("east", "SHOW") == "OK 1\nwindow t303 2027-03-01T14:45Z 2027-03-01T16:00Z"
+  })
+}
+
+fn start_with_a_notice() {
+  save_proposals_and_change_limits()
+  start("{plain_start} --drop-misfits".words().map(word => Text(word)))
+  sign_in("north", "north", morning_dropped)
+}
+
+test "a notice outlasts refusals, other ids and other neighbors" {
+  with_server(() => {
+    start_with_a_notice()
+    sign_in("east", "east")
+    expect send("north", morning).starts_with("IMPOSSIBLE")
+    expect send("north", "PROPOSE morning window t303 * *") == "ERR unshared"
+    expect send("north", "PROPOSE other window t101 * *").starts_with("OK")
+    expect send("north", "WITHDRAW other").starts_with("OK")
+    expect send("east", "WITHDRAW morning") == "ERR missing"
+    expect send("east", "PROPOSE morning window t303 * *").starts_with("OK")
+    expect send("east", "DROPPED") == "OK 0"
+    expect send("north", "DROPPED morning") == "ERR bad"
+    expect send("north", "DROPPED") == morning_dropped
+  })
+}
+
+test "a notice ends for good when its id is withdrawn or accepted" {
+  with_server(() => {
+    start_with_a_notice()
+    offer = send("north", "SHOW")
+    expect send("north", each("WITHDRAW morning", "PROPOSE morning window t101 * *")) == offer
+    expect send("north", "DROPPED") == "OK 0"
+    power_loss()
+    start([])
+    sign_in("after", "north")
+  })
+}
+
+test "a notice takes no quota" {
+  with_server(() => {
+    start_with_a_notice()
+    bulk = List.filled(state.max_terms, "window t101 * *").join(";")
+    expect send("north", "PROPOSE bulk {bulk}").starts_with("OK")
+    expect send("north", "PROPOSE morning window t101 * *") == "ERR quota"
+    expect send("north", "DROPPED") == morning_dropped
   })
 }
 

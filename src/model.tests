@@ -30,6 +30,7 @@ type Action =
 
 type Actions = List<Action> where it.size <= 16
 type Standing = Map<(Neighbor, Id), List<Limit>>
+type Notices = Set<(Neighbor, Id)>
 
 // ## The model
 
@@ -100,6 +101,11 @@ fn expected_list(neighbor: Neighbor, standing: Standing) -> Text {
     "\n{id.name} {written(try standing.get((neighbor, id)), "; ")}"
   })
 
+  "OK {lines.size}{lines.join("")}"
+}
+
+fn expected_notices(neighbor: Neighbor, notices: Notices) -> Text {
+  lines = Id.all.filter(id => notices.has((neighbor, id))).map(id => "\ndropped {id.name}")
   "OK {lines.size}{lines.join("")}"
 }
 
@@ -224,7 +230,7 @@ fn read_limit(words: [Str]) -> Limit {
 // Signs in on a new connection, and returns the reply to one request.
 fn ask(neighbor: Neighbor, request: Str) -> Text {
   reply = write_bytes("caller", "HELLO {neighbor.name}-0123456789abcdef\n", 10s)
-  expect reply.bytes() == "OK 0\n"
+  expect reply.bytes() == write_bytes("caller", "DROPPED\n", 10s).bytes()
   answer = write_bytes("caller", "{request}\n", 10s).bytes().utf8_lossy()
   scenarios.close("caller")
   answer.trim_end()
@@ -235,7 +241,7 @@ const settings: List<Str> = ["--depot", "depot", "--listen", "127.0.0.1:8090", t
 const arguments: List<Text> = ["--depot", "depot", "--listen", "127.0.0.1:8090"]
 
 // Restarts the server on these limits. It has to name every misfit, and drop them only when told.
-fn restart_with(own: [Limit], edit standing: Standing) {
+fn restart_with(own: [Limit], edit standing: Standing, edit notices: Notices) {
   kill()
   write_file("depot", depot_text(own))
   kept = those_that_fit(own, standing)
@@ -249,13 +255,14 @@ fn restart_with(own: [Limit], edit standing: Standing) {
 
     start(arguments + ["--drop-misfits"])
     kill()
+    notices.extend(standing.keys().filter(key => not kept.has(key)))
     standing = kept
   }
 
   start(arguments)
 }
 
-fn play(action: Action, edit own: List<Limit>, edit standing: Standing) {
+fn play(action: Action, edit own: List<Limit>, edit standing: Standing, edit notices: Notices) {
   match action {
     :propose(neighbor, id, drawn) => {
       limits = drawn.map(limit => limit.shared_with(neighbor))
@@ -267,11 +274,13 @@ fn play(action: Action, edit own: List<Limit>, edit standing: Standing) {
       }
 
       standing = tried
+      _ = notices.swap_remove((neighbor, id))
       expect reply == expected_offer(neighbor, all_limits(own, standing))
     }
     :withdraw(neighbor, id) => {
       reply = ask(neighbor, "WITHDRAW {id.name}")
-      if standing.swap_remove((neighbor, id)) is none {
+      had_notice = notices.swap_remove((neighbor, id))
+      if standing.swap_remove((neighbor, id)) is none and not had_notice {
         expect reply == "ERR missing"
       } else {
         expect reply == expected_offer(neighbor, all_limits(own, standing))
@@ -283,7 +292,7 @@ fn play(action: Action, edit own: List<Limit>, edit standing: Standing) {
     }
     :new_limits(drawn) => {
       own = workable_part(drawn)
-      restart_with(own, edit standing)
+      restart_with(own, edit standing, edit notices)
     }
   }
 }
@@ -296,12 +305,13 @@ test "the server agrees with a model that tries every schedule" (
   var own = workable_part(drawn)
   depot = depot_text(own)
   scenarios.run(main.main, settings: settings, files: [("depot", depot)], () => {
-    var standing: Standing = Map()
+    var standing: Standing = Map(), notices: Notices = Set()
     for action in actions {
-      play(action, edit own, edit standing)
+      play(action, edit own, edit standing, edit notices)
       for neighbor in Neighbor.all {
         expect ask(neighbor, "SHOW") == expected_offer(neighbor, all_limits(own, standing))
         expect ask(neighbor, "LIST") == expected_list(neighbor, standing)
+        expect ask(neighbor, "DROPPED") == expected_notices(neighbor, notices)
       }
     }
   })

@@ -3,7 +3,7 @@ import ./names { Name }
 import ./negotiation { Conflict, Proposal, Step }
 import ./terms { Term }
 
-pub type Request = propose(id: Name, terms: List<Term>) | withdraw(id: Name) | show | list
+pub type Request = propose(id: Name, terms: List<Term>) | withdraw(id: Name) | show | list | dropped
 
 // Why a request was rejected. The caller gets "ERR" and the case's name, and never its own words.
 pub type Rejection =
@@ -12,7 +12,7 @@ pub type Rejection =
   | unknown   // There's no such command.
   | bad       // An argument is missing or malformed.
   | unshared  // A term names something other than a handover that's shared with the caller.
-  | missing   // The caller has no proposal with that id.
+  | missing   // The caller has no proposal or notice with that id.
   | quota     // The caller's proposals would have too many terms.
   | down      // The change may or may not have been saved.
   | long      // The line is too long.
@@ -31,7 +31,8 @@ pub fn parse(line: [u8]) -> Request {
     ["WITHDRAW", id] => :withdraw(parse_id(id))
     ["SHOW"] => :show
     ["LIST"] => :list
-    ["PROPOSE" | "WITHDRAW" | "SHOW" | "LIST", ..] => fail Rejection.bad
+    ["DROPPED"] => :dropped
+    ["PROPOSE" | "WITHDRAW" | "SHOW" | "LIST" | "DROPPED", ..] => fail Rejection.bad
     else => fail Rejection.unknown
   }
 }
@@ -91,3 +92,5 @@ pub fn listing(proposals: [Proposal]) -> Text {
     "{proposal.id} {proposal.terms.map(term => term.format()).join("; ")}"
   }))
 }
+
+pub fn notices(ids: [Name]) -> Text { ok(ids.map(id => "dropped {id}")) }

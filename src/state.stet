@@ -1,5 +1,5 @@
-// The saved data, which is just the standing proposals. Nothing that's worked out from them is
-// kept, so a proposal that's gone leaves no trace.
+// The saved data, which is the standing proposals and the notices of those that were dropped.
+// Nothing that's worked out from them is kept, so a proposal that's withdrawn leaves no trace.
 part histories
 
 import server/saved_state
@@ -12,8 +12,14 @@ import ./terms { Term }
 // The most terms that one neighbor's standing proposals may have between them.
 pub const max_terms = 5_000
 
-// The key is the neighbor and its id for the proposal.
-pub type State { proposals: store.Table<(Text, Name), List<Term>> = store.Table() }
+// It says only that the proposal with its key was dropped.
+data Notice {}
+
+// Each key is a neighbor and its id for a proposal.
+pub type State {
+  proposals: store.Table<(Text, Name), List<Term>> = store.Table(),
+  notices: store.Table<(Text, Name), Notice> = store.Table(),
+}
 
 pub State is store.Tables
 
@@ -44,6 +50,13 @@ pub fn State.proposals_of(self, neighbor: Str) -> List<Proposal> {
   }
 
   @standing().filter(proposal => proposal.neighbor == neighbor)
+}
+
+// Returns the ids of the neighbor's notices, in order.
+pub fn State.notices_of(self, neighbor: Str) -> List<Name> {
+  claim every id: Name { result.has(id) == @notices.has((neighbor, id)) }
+
+  @notices.all().under(neighbor).keys().map(key => key.1)
 }
 
 // How many terms the neighbor would have if this proposal stood. The one that it replaces doesn't
@@ -96,6 +109,13 @@ pub fn State.propose(edit self, depot: Depot, proposal: Proposal) -> Verdict {
       or @proposals.get(other) == (old @proposals).get(other)
   }
 
+  // Accepting it ends the notice with its id, and no other.
+  claim every key: (Text, Name) {
+    @notices.has(key)
+      == ((old @notices).has(key)
+        and not (result is :accepted(_) and key == (proposal.neighbor, proposal.id)))
+  }
+
   if proposal.demands(depot) is none { return :not_shared }
 
   key = (proposal.neighbor, proposal.id)
@@ -105,13 +125,16 @@ pub fn State.propose(edit self, depot: Depot, proposal: Proposal) -> Verdict {
   if not negotiation.is_workable(depot, proposals) { return :impossible(proposals) }
 
   @proposals.put(key, proposal.terms)
+  @notices.remove(key)
   proof negotiation.fewer_can_be_honored(depot, proposals, @standing())
   :accepted(proposals)
 }
 
-// Returns the proposals that still stand, or none if the neighbor has none with that id.
+// Returns the proposals that still stand, or none if the neighbor has neither a proposal nor a
+// notice with that id.
 pub fn State.withdraw(edit self, neighbor: Str, id: Name) -> List<Proposal>? {
-  claim (result is not none) == (old @proposals).has((neighbor, id))
+  claim (result is not none)
+    == ((old @proposals).has((neighbor, id)) or (old @notices).has((neighbor, id)))
   claim not @proposals.has((neighbor, id))
   claim if result is some(left) { left == @standing() }
   claim every other: (Text, Name) {
@@ -125,8 +148,13 @@ pub fn State.withdraw(edit self, neighbor: Str, id: Name) -> List<Proposal>? {
     }
   }
 
-  if not @proposals.has((neighbor, id)) { return none }
+  claim every key: (Text, Name) {
+    @notices.has(key) == ((old @notices).has(key) and (key.0 != neighbor or key.1 != id))
+  }
+
+  if not @proposals.has((neighbor, id)) and not @notices.has((neighbor, id)) { return none }
   @proposals.remove((neighbor, id))
+  @notices.remove((neighbor, id))
   @standing()
 }
 
@@ -140,5 +168,15 @@ pub fn State.drop(edit self, proposals: [Proposal]) {
       }
   }
 
-  for proposal in proposals { @proposals.remove((proposal.neighbor, proposal.id)) }
+  // Each leaves a notice, and no other notice comes or goes.
+  claim every key: (Text, Name) {
+    @notices.has(key)
+      == ((old @notices).has(key)
+        or any dropped in proposals { key == (dropped.neighbor, dropped.id) })
+  }
+
+  for proposal in proposals {
+    @proposals.remove((proposal.neighbor, proposal.id))
+    @notices.put((proposal.neighbor, proposal.id), Notice {})
+  }
 }

@@ -29,12 +29,13 @@ pub fn handle_connection(
   depot: Depot,
 ) {
   claim before respond(_, caller, _) { last sign_in returned name and name == caller }
+  claim before State.notices_of(_, caller) { last sign_in returned name and name == caller }
 
   neighbor = sign_in(edit connection, tokens) catch Rejection(reason) {
     return connection.send(protocol.rejected(reason))
   }
 
-  connection.send(protocol.ok([]))
+  connection.send(reply_with_notices(neighbor))
   loop {
     connection.mark_idle()  // A shutdown doesn't wait for a connection that is between requests.
     line = connection.read_line(max_line_size)
@@ -89,6 +90,7 @@ fn respond(depot: Depot, neighbor: Str, line: [u8]) -> Text {
     }
     :show => reply_with_offer(depot, database.state().standing(), neighbor)
     :list => protocol.listing(database.state().proposals_of(neighbor))
+    :dropped => reply_with_notices(neighbor)
   }
 }
 
@@ -114,6 +116,10 @@ fn change<T: Copy + Owned>(apply: pure fn(edit State) -> T uses nothing) -> T {
 
 fn reply_with_offer(depot: Depot, standing: [Proposal], neighbor: Str) -> Text {
   in_background(() => protocol.offer(negotiation.offer(depot, standing, neighbor)))
+}
+
+fn reply_with_notices(neighbor: Str) -> Text {
+  protocol.notices(database.state().notices_of(neighbor))
 }
 
 // A large depot's reply takes a while to work out, and other neighbors are served meanwhile.

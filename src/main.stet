@@ -1,10 +1,11 @@
 // negotiator --depot FILE --listen HOST:PORT [--data DIR] [--drop-misfits] [--cert FILE --key FILE]
 //
 // A crew depot's peer, which narrows shared handover times with its neighbors. TOKENS holds their
-// names and tokens. README.md has the protocol.
+// names and tokens, and DESK_TOKENS may hold the operators'. README.md has the protocol.
 import cli
 import io
 import net
+import settings
 import system
 import tasks
 import tls
@@ -25,6 +26,7 @@ claim never uses State.drop except [check_saved_proposals]
 claim never uses State.propose except [talk.respond]
 claim never uses State.withdraw except [talk.respond]
 claim never uses talk.respond except [talk.handle_connection]
+claim never uses talk.respond_to_desk except [talk.handle_connection]
 
 // That check is against a file that was accepted, so one that's refused costs no saved proposal.
 claim before check_saved_proposals(depot, _) {
@@ -42,6 +44,21 @@ data Options is cli.Cli {
 
 fn load_depot(file: cli.File) -> Depot {
   depot_file.parse(io.read_text(file.path())) catch e { fail config.invalid("--depot", "{e}") }
+}
+
+fn load_tokens() -> talk.Tokens {
+  neighbors = config.tokens_from_env("TOKENS")
+  desk = if settings.has("DESK_TOKENS") {
+    config.tokens_from_env("DESK_TOKENS")
+  } else {
+    config.empty_tokens()
+  }
+
+  if desk.overlaps(neighbors) or desk.names().any(name => neighbors.has(name)) {
+    fail config.invalid("DESK_TOKENS", "it can't have a name or a token that's in TOKENS too")
+  }
+
+  talk.Tokens { neighbors, desk }
 }
 
 fn load_identity(options: Options) -> tls.Identity? {
@@ -86,7 +103,7 @@ fn drop_misfits(misfits: [Proposal]) {
   Log.line("dropped {misfits.size} of the saved proposals")
 }
 
-fn serve(address: net.Address, identity: tls.Identity?, tokens: config.Tokens, depot: Depot) {
+fn serve(address: net.Address, identity: tls.Identity?, tokens: talk.Tokens, depot: Depot) {
   has_listened = listener.serve(
     address.host,
     address.port,
@@ -110,10 +127,10 @@ fn main() {
   system.private_file_modes()
   options = cli.read<Options>("negotiator")
   identity = load_identity(options)
-  tokens = config.tokens_from_env("TOKENS")
+  tokens = load_tokens()
   depot = load_depot(options.depot)
   for neighbor, _ in depot.handovers {
-    if not tokens.has(neighbor) {
+    if not tokens.neighbors.has(neighbor) {
       Log.line("neighbor {neighbor} has no token, so it can't call")
     }
   }

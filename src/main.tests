@@ -488,6 +488,108 @@ test "a handover that has no word of a crew member's name is offered" {
   })
 }
 
+// ## The desk
+
+const desk_tokens = "DESK_TOKENS=desk:desk-0123456789abcdef,night:night-0123456789abcdef"
+
+// Writes each time in full, so that 09:00 stands for 2027-03-01T09:00Z.
+fn dated(text: Str) -> Text {
+  lines = text.lines().map(line => {
+    line.words()
+      .map(word => if word.has(':') { "2027-03-01T{word}Z" } else { Text(word) })
+      .join(" ")
+  })
+
+  lines.join("\n")
+}
+
+const late = dated("PROPOSE late window t303 * 16:30")
+
+const both_standing =
+  dated("OK 2\neast late window t303 * 16:30\nnorth morning window t101 09:00 09:30")
+
+// North, East and the desk are signed in, and the proposals `morning` and `late` stand.
+fn with_desk(scenario: fn()) {
+  scenarios.run(
+    main,
+    settings: ["--depot", "central.depot", "--listen", "127.0.0.1:8090", tokens, desk_tokens],
+    files: [("central.depot", central)],
+    () => {
+      for caller in ["north", "east", "desk"] { sign_in(caller, caller) }
+      expect send("north", morning) == after_morning
+      expect send("east", late).starts_with("OK 1")
+      scenario()
+    },
+  )
+}
+
+test "the desk sees every proposal, in order, and each neighbor's offer" {
+  with_desk(() => {
+    expect send("desk", "STANDING") == both_standing
+    expect send("desk", "OFFER east") == dated("OK 1\nwindow t303 15:15 16:30")
+    expect send("desk", "OFFER north") == send("north", "SHOW")
+    expect send("desk", "OFFER west") == "OK 0"
+
+    expect send("north", "PROPOSE a window t101 * *;gap t101 t202 0 *").starts_with("OK")
+    expect send("desk", "STANDING").lines()[2] == "north a window t101 * *; gap t101 t202 0 *"
+  })
+}
+
+test "the desk's malformed request is rejected, and the connection stays open" {
+  with_desk(() => {
+    for request in ["STANDING north", "OFFER", "OFFER North", "OFFER north east"] {
+      expect send("desk", request) == "ERR bad"
+    }
+  })
+}
+
+test "neither side has the other's commands" {
+  with_desk(() => {
+    (caller, request) = each(
+      ("north", "STANDING"),
+      ("north", "OFFER east"),
+      ("north", "CHECK"),
+      ("north", "RELOAD"),
+      ("north", "RELOAD east/late"),
+      ("desk", "SHOW"),
+      ("desk", "WITHDRAW late"),
+      ("desk", "PROPOSE p window t101 * *"),
+      ("desk", "LIST"),
+      ("desk", "DROPPED"),
+    )
+    reply = write_bytes(caller, "{request}\n", 1s)
+    expect reply.bytes() == "ERR unknown\n" and reply.is_closed()
+    sign_in("night", "night")
+    expect send("night", "STANDING") == both_standing
+  })
+}
+
+test "a name or a token that's both a neighbor's and the desk's stops the start" {
+  with_server(() => {
+    send_sigterm()
+    since = checkpoint()
+    start(["{desk_tokens},{each("day:north-0123456789abcdef", "north:day-0123456789abcdef")}"])
+    expect since.exit_codes() == [2] and since.was_logged("in TOKENS too")
+    start([desk_tokens])
+  })
+}
+
+test "there's no desk without its token" {
+  with_server(() => {
+    expect send("desk", "HELLO desk-0123456789abcdef") == "ERR denied"
+    start([desk_tokens])
+    expect send("stranger", "HELLO day-0123456789abcdef") == "ERR denied"
+  })
+}
+
+test "the desk isn't given the notices of a neighbor that once had its name" {
+  with_server(() => {
+    start_with_a_notice()
+    start(["TOKENS=east:east-0123456789abcdef", "DESK_TOKENS=north:north-0123456789abcdef"])
+    sign_in("desk", "north")
+  })
+}
+
 // ## Connections
 
 test "a neighbor signs in, and has no proposals at first" {

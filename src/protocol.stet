@@ -4,12 +4,13 @@ import ./negotiation { Conflict, Proposal, Step }
 import ./terms { Term }
 
 pub type Request = propose(id: Name, terms: List<Term>) | withdraw(id: Name) | show | list | dropped
+pub type DeskRequest = standing | offer(neighbor: Name)
 
 // Why a request was rejected. The caller gets "ERR" and the case's name, and never its own words.
 pub type Rejection =
   | denied    // The first line isn't HELLO and a valid token.
   | busy      // The server has no room for the caller right now.
-  | unknown   // There's no such command.
+  | unknown   // There's no such command, or it's for the other kind of caller.
   | bad       // An argument is missing or malformed.
   | unshared  // A term names something other than a handover that's shared with the caller.
   | missing   // The caller has no proposal or notice with that id.
@@ -24,11 +25,10 @@ pub fn parse_hello(line: [u8]) -> Str? {
 }
 
 pub fn parse(line: [u8]) -> Request {
-  text = line.utf8() else fail Rejection.unknown
-  words = text.words().list()
+  words = words_of(line)
   match words {
-    ["PROPOSE", id, ..] => :propose(parse_id(id), parse_terms(words[2..].join(" ")))
-    ["WITHDRAW", id] => :withdraw(parse_id(id))
+    ["PROPOSE", id, ..] => :propose(parse_name(id), parse_terms(words[2..].join(" ")))
+    ["WITHDRAW", id] => :withdraw(parse_name(id))
     ["SHOW"] => :show
     ["LIST"] => :list
     ["DROPPED"] => :dropped
@@ -37,7 +37,21 @@ pub fn parse(line: [u8]) -> Request {
   }
 }
 
-fn parse_id(word: Str) -> Name { Name.of(word) else fail Rejection.bad }
+pub fn parse_for_desk(line: [u8]) -> DeskRequest {
+  match words_of(line) {
+    ["STANDING"] => :standing
+    ["OFFER", neighbor] => :offer(parse_name(neighbor))
+    ["STANDING" | "OFFER", ..] => fail Rejection.bad
+    else => fail Rejection.unknown
+  }
+}
+
+fn words_of(line: [u8]) -> List<Str> {
+  text = line.utf8() else fail Rejection.unknown
+  text.words().list()
+}
+
+fn parse_name(word: Str) -> Name { Name.of(word) else fail Rejection.bad }
 
 fn parse_terms(text: Str) -> List<Term> {
   text.split(';').map(term => terms.parse(term.words().list()) else fail Rejection.bad)
@@ -87,10 +101,14 @@ pub fn refusal(conflict: Conflict) -> Text {
   with_lines("IMPOSSIBLE {lines.size} {conflict.shortfall}", lines)
 }
 
-pub fn listing(proposals: [Proposal]) -> Text {
-  ok(proposals.map(proposal => {
-    "{proposal.id} {proposal.terms.map(term => term.format()).join("; ")}"
-  }))
+pub fn listing(proposals: [Proposal]) -> Text { ok(proposals.map(id_and_terms)) }
+
+pub fn standing(proposals: [Proposal]) -> Text {
+  ok(proposals.map(proposal => "{proposal.neighbor} {id_and_terms(proposal)}"))
+}
+
+fn id_and_terms(proposal: Proposal) -> Text {
+  "{proposal.id} {proposal.terms.map(term => term.format()).join("; ")}"
 }
 
 pub fn notices(ids: [Name]) -> Text { ok(ids.map(id => "dropped {id}")) }

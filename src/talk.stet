@@ -1,5 +1,7 @@
-// Handles one connection: it signs a neighbor in, and then answers each line. A change gets its
-// reply only once it's safely on disk, and a read sees only what's on disk.
+// Handles one connection: it signs a neighbor or the desk in, and then answers each line. A change
+// gets its reply only once it's safely on disk, and a read sees only what's on disk.
+part desk
+
 import cores
 import net
 import server/auth_throttle
@@ -23,23 +25,36 @@ pub const options: listener.Options = listener.Options {
   files_per_connection: 0,
 }
 
-pub fn handle_connection(
-  edit connection: listener.Connection,
-  tokens: config.Tokens,
-  depot: Depot,
-) {
-  claim before respond(_, caller, _) { last sign_in returned name and name == caller }
-  claim before State.notices_of(_, caller) { last sign_in returned name and name == caller }
+// No name and no token is in both.
+pub data Tokens { neighbors: config.Tokens, desk: config.Tokens }
 
-  neighbor = sign_in(edit connection, tokens) catch Rejection(reason) {
+type Side = neighbor | desk
+data Caller { side: Side, name: Text }
+
+pub fn handle_connection(edit connection: listener.Connection, tokens: Tokens, depot: Depot) {
+  claim before respond(_, neighbor, _) {
+    last sign_in returned caller and caller.side is :neighbor and caller.name == neighbor
+  }
+
+  claim before State.notices_of(_, neighbor) {
+    last sign_in returned caller and caller.side is :neighbor and caller.name == neighbor
+  }
+
+  claim before respond_to_desk(_, _) { last sign_in returned caller and caller.side is :desk }
+
+  caller = sign_in(edit connection, tokens) catch Rejection(reason) {
     return connection.send(protocol.rejected(reason))
   }
 
-  connection.send(reply_with_notices(neighbor))
+  connection.send(match caller.side {
+    :neighbor => reply_with_notices(caller.name)
+    :desk => protocol.ok([])
+  })
+
   loop {
     connection.mark_idle()  // A shutdown doesn't wait for a connection that is between requests.
     line = connection.read_line(max_line_size)
-    reply = respond_in_turn(depot, neighbor, line) catch Rejection(reason) {
+    reply = respond_in_turn(depot, caller, line) catch Rejection(reason) {
       // The caller may be speaking another protocol, so its later lines mustn't run as commands.
       if reason is :unknown { return connection.send(protocol.rejected(reason)) }
       protocol.rejected(reason)
@@ -49,29 +64,46 @@ pub fn handle_connection(
   }
 }
 
-// Returns the neighbor's name.
-fn sign_in(edit connection: listener.Connection, tokens: config.Tokens) -> Text {
+fn sign_in(edit connection: listener.Connection, tokens: Tokens) -> Caller {
   claim if succeeds {
-    last auth_throttle.verify_token_text returned answer
+    last auth_throttle.verify_token_text(_, _, listed) returned answer
       and answer is :valid(name)
-      and name == result
+      and name == result.name
+      and identical(listed, if result.side is :desk { tokens.desk } else { tokens.neighbors })
   }
 
   connection.mark_idle()
   line = connection.read_line(max_hello_size)
   token = protocol.parse_hello(line) else fail Rejection.denied
-  match auth_throttle.verify_token_text(connection.socket, token, tokens) {
-    :valid(neighbor) => neighbor
-    :invalid => fail Rejection.denied
+  if owner_of(token, tokens.neighbors, connection.socket) is some(name) {
+    return Caller { side: :neighbor, name }
+  }
+
+  // Each check that fails counts as a wrong guess, so there's no second one without a desk.
+  if tokens.desk.names().is_empty() { fail Rejection.denied }
+  name = owner_of(token, tokens.desk, connection.socket) else fail Rejection.denied
+  Caller { side: :desk, name }
+}
+
+fn owner_of(token: Str, listed: config.Tokens, socket: net.Conn) -> Text? {
+  match auth_throttle.verify_token_text(socket, token, listed) {
+    :valid(name) => name
+    :invalid => none
     :try_later => fail Rejection.busy
   }
 }
 
-// A neighbor has one request in progress at a time, so that it can't crowd the others out by
-// opening many connections.
-fn respond_in_turn(depot: Depot, neighbor: Str, line: [u8]) -> Text {
-  slots.run_when_free(neighbor, () => 1, max_wait_for_turn, () => respond(depot, neighbor, line))
-    else fail Rejection.busy
+// A caller has one request in progress at a time, so that it can't crowd the others out by opening
+// many connections.
+fn respond_in_turn(depot: Depot, caller: Caller, line: [u8]) -> Text {
+  in_turn(caller.name, () => match caller.side {
+    :neighbor => respond(depot, caller.name, line)
+    :desk => respond_to_desk(depot, line)
+  })
+}
+
+fn in_turn<E>(key: Str, write_reply: fn() -> Text fails E) -> Text fails E | Rejection {
+  slots.run_when_free(key, () => 1, max_wait_for_turn, write_reply) else fail Rejection.busy
 }
 
 fn respond(depot: Depot, neighbor: Str, line: [u8]) -> Text {

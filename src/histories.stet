@@ -25,34 +25,28 @@ pub fn dropping_misfits_mends_the_schedule(edit state: State, depot: Depot) -> P
   )
 }
 
-pub fn withdrawing_keeps_the_schedule_possible(
-  edit state: State,
-  depot: Depot,
-  neighbor: Str,
-  id: Name,
-) -> Bool {
+pub fn withdrawing_keeps_the_schedule_possible(edit state: State, neighbor: Str, id: Name) -> Bool {
   claim result
 
   before = state.standing()
-  if not negotiation.is_workable(depot, before) { return true }
+  if not negotiation.is_workable(state.depot(), before) { return true }
   _ = state.withdraw(neighbor, id)
   after = state.standing()
-  proof negotiation.fewer_can_be_honored(depot, before, after)
-  negotiation.is_workable(depot, after)
+  proof negotiation.fewer_can_be_honored(state.depot(), before, after)
+  negotiation.is_workable(state.depot(), after)
 }
 
 // Two depots that look alike to a neighbor answer its proposal alike, whatever their crews and
 // their other neighbors are doing.
 pub fn proposing_shows_only_the_freedom(
   edit at_a: State,
-  a: Depot,
   edit at_b: State,
-  b: Depot,
   proposal: Proposal,
 ) -> ProofOnly<Bool> {
   claim result
 
   neighbor = proposal.neighbor
+  (a, b) = (at_a.depot(), at_b.depot())
   (before_a, before_b) = (at_a.standing(), at_b.standing())
   spec are_alike =
     a.is_sound() and b.is_sound() and negotiation.look_alike(a, before_a, b, before_b, neighbor)
@@ -69,7 +63,7 @@ pub fn proposing_shows_only_the_freedom(
     quota_counts_only_own(before_b, proposal)
   }
 
-  is_same = match (at_a.propose(a, proposal), at_b.propose(b, proposal)) {
+  is_same = match (at_a.propose(proposal), at_b.propose(proposal)) {
     (:accepted(first), :accepted(second)) => {
       proof if are_alike {
         negotiation.an_offer_shows_only_the_freedom(a, first, b, second, neighbor)
@@ -94,14 +88,13 @@ pub fn proposing_shows_only_the_freedom(
 // They answer its withdrawal alike too, if it has a notice with that id at both or at neither.
 pub fn withdrawing_shows_only_the_freedom(
   edit at_a: State,
-  a: Depot,
   edit at_b: State,
-  b: Depot,
   neighbor: Str,
   id: Name,
 ) -> ProofOnly<Bool> {
   claim result
 
+  (a, b) = (at_a.depot(), at_b.depot())
   (before_a, before_b) = (at_a.standing(), at_b.standing())
   spec are_alike = a.is_sound()
     and b.is_sound()
@@ -136,22 +129,17 @@ pub fn withdrawing_shows_only_the_freedom(
 
 // Once a new proposal has been made and withdrawn, every neighbor gets the offer that it got
 // before.
-pub fn withdrawing_restores_every_offer(
-  edit state: State,
-  depot: Depot,
-  proposal: Proposal,
-  asker: Str,
-) -> Bool {
+pub fn withdrawing_restores_every_offer(edit state: State, proposal: Proposal, asker: Str) -> Bool {
   claim result
 
   if state.proposals.has((proposal.neighbor, proposal.id)) { return true }
-  before = state.standing()
-  _ = state.propose(depot, proposal)
+  (depot, before) = (state.depot(), state.standing())
+  _ = state.propose(proposal)
   _ = state.withdraw(proposal.neighbor, proposal.id)
   after = state.standing()
   proof negotiation.same_proposals_leave_same_freedom(depot, before, after, asker)
   proof negotiation.an_offer_shows_only_the_freedom(depot, before, depot, after, asker)
-  negotiation.offer(depot, before, asker) == negotiation.offer(depot, after, asker)
+  negotiation.offer(depot, before, asker) == negotiation.offer(state.depot(), after, asker)
 }
 
 proof fn has_key_if_listed(state: State, neighbor: Str, id: Name, standing: [Proposal]) {

@@ -21,7 +21,7 @@ import ./talk
 
 // No neighbor is served until the saved proposals have been checked. Only that check drops one, and
 // only a signed-in neighbor's request proposes or withdraws one.
-claim before serve(_, _, _, _) { check_saved_proposals returned _ }
+claim before serve(_, _, _) { check_saved_proposals returned _ }
 claim never uses State.drop except [check_saved_proposals]
 claim never uses State.propose except [talk.respond]
 claim never uses State.withdraw except [talk.respond]
@@ -103,7 +103,15 @@ fn drop_misfits(misfits: [Proposal]) {
   Log.line("dropped {misfits.size} of the saved proposals")
 }
 
-fn serve(address: net.Address, identity: tls.Identity?, tokens: talk.Tokens, depot: Depot) {
+// This saves nothing, so a lack of room mustn't stop the start.
+fn put_in_force(depot: Frozen<Depot>) {
+  database.change(rules.no_caller(), (state, tx) => {
+    tx.allow_when_full()
+    state.put_in_force(depot)
+  })
+}
+
+fn serve(address: net.Address, identity: tls.Identity?, tokens: talk.Tokens) {
   has_listened = listener.serve(
     address.host,
     address.port,
@@ -114,7 +122,7 @@ fn serve(address: net.Address, identity: tls.Identity?, tokens: talk.Tokens, dep
         connection.start_tls(socket => Tls.accept(socket, ours, [], none) is :secured)
       }
 
-      talk.handle_connection(edit connection, tokens, depot)
+      talk.handle_connection(edit connection, tokens)
     },
     talk.send_goodbye,
   )
@@ -128,7 +136,7 @@ fn main() {
   options = cli.read<Options>("negotiator")
   identity = load_identity(options)
   tokens = load_tokens()
-  depot = load_depot(options.depot)
+  depot = Frozen.of(load_depot(options.depot))
   for neighbor, _ in depot.handovers {
     if not tokens.neighbors.has(neighbor) {
       Log.line("neighbor {neighbor} has no token, so it can't call")
@@ -138,6 +146,7 @@ fn main() {
   data: Path = options.data?.path() else "data"
   with saved_state.Store = database.open_in(data, saved_state.Options {}) {
     check_saved_proposals(depot, options.drop_misfits)
-    database.upkeep().run(() => serve(options.listen, identity, tokens, depot))
+    put_in_force(depot)
+    database.upkeep().run(() => serve(options.listen, identity, tokens))
   }
 }

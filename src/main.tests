@@ -182,6 +182,31 @@ test "a proposal that can't be saved doesn't narrow anything" {
   })
 }
 
+test "the server starts on a full disk, with its limits in force" {
+  with_server(() => {
+    sign_in("before", "north")
+    expect send("before", morning) == after_morning
+    set_disk_fault(:full)
+    start([])
+    sign_in("after", "north")
+    expect send("after", "SHOW") == after_morning
+  })
+}
+
+test "the limits stay in force while the store cleans up, or can't sync" {
+  with_server(() => {
+    sign_in("before", "north")
+    expect send("before", morning) == after_morning
+    scenarios.wait(scenarios.day * 2)
+    sign_in("after", "north")
+    expect send("after", "SHOW") == after_morning
+
+    set_disk_fault(:error)
+    expect send("after", "WITHDRAW morning") == "ERR down"
+    expect send("after", "SHOW") == after_morning
+  })
+}
+
 test "a proposal isn't refused on account of one that hasn't been saved yet" {
   with_server(() => {
     for neighbor in ["north", "east"] { sign_in(neighbor, neighbor) }

@@ -1,5 +1,5 @@
-// The saved data, which is the standing proposals and the notices of those that were dropped.
-// Nothing that's worked out from them is kept, so a proposal that's withdrawn leaves no trace.
+// The limits in force, and the saved data: the standing proposals, and the notices of those that
+// were dropped. Nothing that's worked out from them is kept, so a withdrawal leaves no trace.
 part histories
 
 import server/saved_state
@@ -15,10 +15,15 @@ pub const max_terms = 5_000
 // It says only that the proposal with its key was dropped.
 data Notice {}
 
-// Each key is a neighbor and its id for a proposal.
+const only_row = 0
+
 pub type State {
+  // These keys are a neighbor and its id for a proposal.
   proposals: store.Table<(Text, Name), List<Term>> = store.Table(),
   notices: store.Table<(Text, Name), Notice> = store.Table(),
+  // It isn't saved, since a start reads the file. It's in the store so that one change can replace
+  // it and drop proposals, and so that no request sees it with another moment's proposals.
+  in_force: store.Table<Int, Frozen<Depot>, store.Unsaved> = store.Table(),
 }
 
 pub State is store.Tables
@@ -29,6 +34,12 @@ pub State is saved_state.Stored {
   // The rules depend on the depot's limits, which aren't saved, so State's methods keep them.
   fn rules(_before: State, _after: State, edit _tx: saved_state.Tx) {}
 }
+
+pub fn State.depot(self) -> Frozen<Depot> {
+  @in_force.get(only_row) else panic("a start puts the depot's limits in force")
+}
+
+pub fn State.put_in_force(edit self, depot: Frozen<Depot>) { @in_force.put(only_row, depot) }
 
 pub spec fn State.stands(self, proposal: Proposal) -> Bool {
   @proposals.get((proposal.neighbor, proposal.id)) is some(terms) and terms == proposal.terms
@@ -75,17 +86,19 @@ pub spec fn terms_with(standing: [Proposal], proposal: Proposal) -> Int {
 pub type Verdict = accepted(List<Proposal>) | impossible(List<Proposal>) | not_shared | over_quota
 
 // An accepted proposal replaces the one that its neighbor had under that id, if any.
-pub fn State.propose(edit self, depot: Depot, proposal: Proposal) -> Verdict {
+pub fn State.propose(edit self, proposal: Proposal) -> Verdict {
+  spec limits = (old self).depot()
+
   // A refusal changes nothing.
   claim result is :accepted(_) or identical(self, old self)
 
   // The schedule stays possible, and nothing that's possible is refused as impossible.
   claim if result is :accepted(_) {
-    @stands(proposal) and negotiation.can_honor(depot, @standing())
+    @stands(proposal) and negotiation.can_honor(limits, @standing())
   }
 
-  claim if result is :accepted(judged) { negotiation.can_honor(depot, judged) }
-  claim if result is :impossible(judged) { not negotiation.can_honor(depot, judged) }
+  claim if result is :accepted(judged) { negotiation.can_honor(limits, judged) }
+  claim if result is :impossible(judged) { not negotiation.can_honor(limits, judged) }
   claim if result is :accepted(judged) | :impossible(judged) {
     every other: Proposal {
       judged.has(other)
@@ -99,9 +112,9 @@ pub fn State.propose(edit self, depot: Depot, proposal: Proposal) -> Verdict {
     judged == negotiation.put_in((old self).standing(), proposal)
   }
 
-  claim (result is :not_shared) == not proposal.is_shared(depot)
+  claim (result is :not_shared) == not proposal.is_shared(limits)
   claim (result is :over_quota)
-    == (proposal.is_shared(depot) and terms_with((old self).standing(), proposal) > 5_000)
+    == (proposal.is_shared(limits) and terms_with((old self).standing(), proposal) > 5_000)
 
   // Nobody else's proposal is touched, and nor are this neighbor's others.
   claim every other: (Text, Name) {
@@ -116,6 +129,9 @@ pub fn State.propose(edit self, depot: Depot, proposal: Proposal) -> Verdict {
         and not (result is :accepted(_) and key == (proposal.neighbor, proposal.id)))
   }
 
+  claim identical(@in_force, old @in_force)
+
+  depot = @depot()
   if proposal.demands(depot) is none { return :not_shared }
 
   key = (proposal.neighbor, proposal.id)
@@ -151,6 +167,8 @@ pub fn State.withdraw(edit self, neighbor: Str, id: Name) -> List<Proposal>? {
   claim every key: (Text, Name) {
     @notices.has(key) == ((old @notices).has(key) and (key.0 != neighbor or key.1 != id))
   }
+
+  claim identical(@in_force, old @in_force)
 
   if not @proposals.has((neighbor, id)) and not @notices.has((neighbor, id)) { return none }
   @proposals.remove((neighbor, id))

@@ -31,8 +31,8 @@ pub data Tokens { neighbors: config.Tokens, desk: config.Tokens }
 type Side = neighbor | desk
 data Caller { side: Side, name: Text }
 
-pub fn handle_connection(edit connection: listener.Connection, tokens: Tokens, depot: Depot) {
-  claim before respond(_, neighbor, _) {
+pub fn handle_connection(edit connection: listener.Connection, tokens: Tokens) {
+  claim before respond(neighbor, _) {
     last sign_in returned caller and caller.side is :neighbor and caller.name == neighbor
   }
 
@@ -40,7 +40,7 @@ pub fn handle_connection(edit connection: listener.Connection, tokens: Tokens, d
     last sign_in returned caller and caller.side is :neighbor and caller.name == neighbor
   }
 
-  claim before respond_to_desk(_, _) { last sign_in returned caller and caller.side is :desk }
+  claim before respond_to_desk(_) { last sign_in returned caller and caller.side is :desk }
 
   caller = sign_in(edit connection, tokens) catch Rejection(reason) {
     return connection.send(protocol.rejected(reason))
@@ -54,7 +54,7 @@ pub fn handle_connection(edit connection: listener.Connection, tokens: Tokens, d
   loop {
     connection.mark_idle()  // A shutdown doesn't wait for a connection that is between requests.
     line = connection.read_line(max_line_size)
-    reply = respond_in_turn(depot, caller, line) catch Rejection(reason) {
+    reply = respond_in_turn(caller, line) catch Rejection(reason) {
       // The caller may be speaking another protocol, so its later lines mustn't run as commands.
       if reason is :unknown { return connection.send(protocol.rejected(reason)) }
       protocol.rejected(reason)
@@ -95,10 +95,10 @@ fn owner_of(token: Str, listed: config.Tokens, socket: net.Conn) -> Text? {
 
 // A caller has one request in progress at a time, so that it can't crowd the others out by opening
 // many connections.
-fn respond_in_turn(depot: Depot, caller: Caller, line: [u8]) -> Text {
+fn respond_in_turn(caller: Caller, line: [u8]) -> Text {
   in_turn(caller.name, () => match caller.side {
-    :neighbor => respond(depot, caller.name, line)
-    :desk => respond_to_desk(depot, line)
+    :neighbor => respond(caller.name, line)
+    :desk => respond_to_desk(line)
   })
 }
 
@@ -106,28 +106,36 @@ fn in_turn<E>(key: Str, write_reply: fn() -> Text fails E) -> Text fails E | Rej
   slots.run_when_free(key, () => 1, max_wait_for_turn, write_reply) else fail Rejection.busy
 }
 
-fn respond(depot: Depot, neighbor: Str, line: [u8]) -> Text {
+fn respond(neighbor: Str, line: [u8]) -> Text {
   // Every change and every reply is for this neighbor.
-  claim before State.propose(_, _, proposal) { proposal.neighbor == neighbor }
+  claim before State.propose(_, proposal) { proposal.neighbor == neighbor }
   claim before State.withdraw(_, caller, _) { caller == neighbor }
   claim before State.proposals_of(_, caller) { caller == neighbor }
   claim before negotiation.offer(_, _, caller) { caller == neighbor }
   claim before negotiation.conflict(_, _, caller) { caller == neighbor }
 
   match protocol.parse(line) {
-    :propose(id, terms) => propose(depot, Proposal { neighbor, id, terms })
+    :propose(id, terms) => propose(Proposal { neighbor, id, terms })
     :withdraw(id) => {
-      standing = change(state => state.withdraw(neighbor, id)) else fail Rejection.missing
+      (depot, left) = change(state => (state.depot(), state.withdraw(neighbor, id)))
+      standing = left else fail Rejection.missing
       reply_with_offer(depot, standing, neighbor)
     }
-    :show => reply_with_offer(depot, database.state().standing(), neighbor)
+    :show => show(neighbor)
     :list => protocol.listing(database.state().proposals_of(neighbor))
     :dropped => reply_with_notices(neighbor)
   }
 }
 
-fn propose(depot: Depot, proposal: Proposal) -> Text {
-  match change(state => state.propose(depot, proposal)) {
+fn show(neighbor: Str) -> Text {
+  (depot, standing) = database.state().read(state => (state.depot(), state.standing()))
+  reply_with_offer(depot, standing, neighbor)
+}
+
+// The reply is worked out from the limits that it was judged by, even if a reload comes in between.
+fn propose(proposal: Proposal) -> Text {
+  (depot, verdict) = change(state => (state.depot(), state.propose(proposal)))
+  match verdict {
     :accepted(standing) => reply_with_offer(depot, standing, proposal.neighbor)
     :impossible(proposals) => in_background(() => {
       conflict = negotiation.conflict(depot, proposals, proposal.neighbor)

@@ -1,12 +1,16 @@
 // A depot's own limits, and the handovers that it shares with each neighbor. Its other events are
 // only numbers here, since their names are dropped once the depot's file has been read.
-import ./network { Event, Network, epoch }
-import ./terms
+import ./network { Demand, Event, Network, epoch }
+import ./terms { End }
 
 // The handovers that one neighbor may name and hear about, in the order of the depot's file.
 pub type Handovers = Map<Text, Event>
 
-pub data Depot { limits: Network, handovers: Map<Text, Handovers> }
+// One end of the limit on a line of the depot's file.
+pub data LineEnd { number: Int, end: End }
+
+// `lines` has the last line that makes each demand. The period's demands needn't have one.
+pub data Depot { limits: Network, handovers: Map<Text, Handovers>, lines: Map<Demand, LineEnd> }
 
 // Whether its limits can all hold, and each handover is one of its events and has a name
 // that a line can hold.

@@ -1,5 +1,5 @@
 // Reads the file in which the operator writes the depot's limits. README.md has its format.
-import ./depot { Depot, Handovers }
+import ./depot { Depot, Handovers, LineEnd }
 import ./minutes
 import ./names { Name }
 import ./network { Demand, Event, Network, Period }
@@ -35,7 +35,7 @@ type Draft {
   handovers: Map<Text, Handovers> = Map(),
   handover_lines: Map<Text, Int> = Map(),
   demands: List<Demand> = [],
-  demand_lines: Map<Demand, Int> = Map(),
+  demand_lines: Map<Demand, LineEnd> = Map(),
 }
   claim every _, shared in @handovers {
     every name, event in shared { 1 <= event <= @events.size and terms.is_word(name) }
@@ -124,9 +124,9 @@ fn Draft.add_line(edit self, words: [Str], line: Int) {
     ["event", _, ..] => for name in words[1..] { _ = @declare(checked(name)) }
     else => {
       term = terms.parse(words) else fail Problem.unreadable
-      for demand in term.demands(@events) else fail Problem.undeclared {
+      for place, demand in term.demands(@events) else fail Problem.undeclared {
         @demands.push(demand)
-        @demand_lines[demand] = line
+        @demand_lines[demand] = LineEnd { number: line, end: term.end_at(place) }
       }
     }
   }
@@ -159,11 +159,11 @@ fn Draft.finish(self, period: Period) -> Depot {
   limits.add(@demands)
   if limits.solve() is :impossible(chain) {
     // The period's own demands have no line here.
-    lines = Set.of(chain.filter_map(demand => @demand_lines.get(demand))).keys().sorted()
+    lines = Set.of(chain.filter_map(demand => @demand_lines.get(demand)?.number)).keys().sorted()
     fail Mistake { lines, problem: :impossible }
   }
 
-  Depot { limits, handovers: @handovers }
+  Depot { limits, handovers: @handovers, lines: @demand_lines }
 }
 
 // Returns the earliest crew line whose member has a word in common with the handover, or has a

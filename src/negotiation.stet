@@ -1,6 +1,7 @@
-// What the depot's limits and some proposals add up to, and what a neighbor is told about that.
+// What the depot's limits and some proposals add up to, and what a caller is told about that.
 part conflicts
 part misfits
+part objections
 part offers
 part privacy
 part proofs/conflicts
@@ -8,12 +9,12 @@ part proofs/misfits
 part proofs/offers
 part proofs/privacy
 
-import ./depot { Depot, Handovers }
+import ./depot { Depot, Handovers, LineEnd }
 import ./minutes { max_minutes }
 import ./names { Name }
 import ./network { Demand, Event, Network, Period, Plan, Schedule, epoch, meets }
 import ./outline { Gap, Outline }
-import ./terms { Leg, Range, Term }
+import ./terms { End, Leg, Range, Term }
 
 pub data Proposal { neighbor: Text, id: Name, terms: List<Term> }
 

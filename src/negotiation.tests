@@ -1,6 +1,7 @@
 import time
 import ./depot_file
 import ./minutes { Minutes }
+import ./protocol
 
 const central: Str = embed "../examples/central.depot"
 
@@ -155,4 +156,73 @@ test "only the proposals that don't fit are misfits" {
   ]
   found = misfits(depot_file.parse(central), proposals)
   expect found.map(misfit => misfit.id) == ["gone", "late", "unshared"]
+}
+
+// ## What the desk is told
+
+// The given lines of the file begin at 5.
+fn objection_to(lines: Str, proposals: [Proposal]) -> List<Text> {
+  period = "period 2027-03-01T00:00Z 2027-03-02T00:00Z"
+  depot = depot_file.parse("{period}\n{three_handovers}\n{lines}\nend")
+  found = objection(depot, proposals) else return []
+  protocol.objection(found).lines().map(line => Text(line))
+}
+
+fn objection_to_north(lines: Str, text: Str) -> List<Text> {
+  objection_to(lines, [proposal("north", "p", text)])
+}
+
+test "there's no objection to proposals that fit" {
+  expect objection_to_north("gap a b 10 20", "gap a b 20 *") == []
+}
+
+test "proposals that are no longer shared come before any loop" {
+  proposals = [
+    proposal("east", "p", "window a * *"),
+    proposal("north", "p", "gap a b 1 0"),
+    proposal("north", "q", "window a * *; window d * *"),
+  ]
+  expect objection_to("event d", proposals) == ["UNSHARED 2", "east p", "north q"]
+}
+
+test "a line's end is the one that the file has, whichever way it points" {
+  (line, end) = each(
+    ("gap a b 10 *", "min"),
+    ("gap a b 10 20", "min"),
+    ("gap b a * -10", "max"),
+    ("gap b a -20 -10", "max"),
+  )
+  expect objection_to_north(line, "gap a b 0 7")
+    == ["IMPOSSIBLE 2 3", "line 5 {end}", "from north p gap a b * 7"]
+}
+
+test "a loop goes through private events and the period, and names neither event nor crew" {
+  lines = "crew ana on\nevent siding\ngap ana.on siding 30 40\ngap a siding * -20"
+  expect objection_to_north(lines, "window a * 2027-03-01T00:45Z") == [
+    "IMPOSSIBLE 4 5",
+    "period min",
+    "line 7 min",
+    "line 8 max",
+    "from north p window a * 2027-03-01T00:45Z",
+  ]
+  expect objection_to_north("", "window a 2027-03-02T00:01Z *")
+    == ["IMPOSSIBLE 2 1", "from north p window a 2027-03-02T00:01Z *", "period max"]
+}
+
+test "a demand that's made twice is the depot's last line, or else the first proposal" {
+  proposals = [
+    proposal("north", "p", "gap a b 10 *"),
+    proposal("north", "q", "gap a b * 9"),
+    proposal("north", "r", "gap a b * 9"),
+  ]
+  expect objection_to("gap a b 10 *\ngap b a * -10", proposals)
+    == ["IMPOSSIBLE 2 1", "line 6 max", "from north q gap a b * 9"]
+  expect objection_to_north("", "window a 2027-03-01T00:00Z 2027-02-28T23:59Z")[1] == "period min"
+}
+
+test "the desk's loop writes a proposal's ends as the neighbor's does" {
+  text = each("gap a b -5 -10", "gap a b 1 0", "gap b a 0 -1", "gap a a 5 *", "gap a a * -5")
+  period = "period 2027-03-01T00:00Z 2027-03-02T00:00Z"
+  yours = protocol.refusal(refusal_by([period, three_handovers], text))
+  expect objection_to_north("", text).join("\n") == yours.replace("yours", "from north").trim_end()
 }

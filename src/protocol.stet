@@ -1,6 +1,6 @@
 // Reads a request's line, and writes a reply's.
 import ./names { Name }
-import ./negotiation { Conflict, Proposal, Step }
+import ./negotiation { Conflict, Objection, Proposal, Source, Step }
 import ./terms { Term }
 
 pub type Request = propose(id: Name, terms: List<Term>) | withdraw(id: Name) | show | list | dropped
@@ -99,6 +99,25 @@ pub fn refusal(conflict: Conflict) -> Text {
 
   proof flat_map_same(lines, line => line.bytes + "\n", conflict.steps, step => line_for(step))
   with_lines("IMPOSSIBLE {lines.size} {conflict.shortfall}", lines)
+}
+
+pub fn objection(found: Objection) -> Text {
+  match found {
+    :unshared(proposals) => with_lines(
+      "UNSHARED {proposals.size}",
+      proposals.map(proposal => "{proposal.neighbor} {proposal.id}"),
+    )
+    :impossible(links, shortfall) =>
+      with_lines("IMPOSSIBLE {links.size} {shortfall}", links.map(link => cite(link.source)))
+  }
+}
+
+fn cite(source: Source) -> Text {
+  match source {
+    :line(line) => "line {line.number} {line.end.name}"
+    :period(end) => "period {end.name}"
+    :proposal(neighbor, id, term) => "from {neighbor} {id} {term.format()}"
+  }
 }
 
 pub fn listing(proposals: [Proposal]) -> Text { ok(proposals.map(id_and_terms)) }

@@ -13,6 +13,8 @@ pub data Range { min: Minutes?, max: Minutes? }
 
 pub type Term = window(event: Text, range: Range) | gap(from: Text, to: Text, range: Range)
 
+pub type End = min | max
+
 pub fn parse(words: [Str]) -> Term? {
   match words {
     ["window", event, min, max] => :window(event, try parse_range(min, max, minutes.parse_time))
@@ -156,6 +158,15 @@ pub fn Term.demands(self, events: Map<Text, Event>) -> List<Demand>? {
     :window(event, range) => range.demands(epoch, try events.get(event))
     :gap(from, to, range) => range.demands(try events.get(from), try events.get(to))
   }
+}
+
+// Which end makes the demand at this place among the term's demands.
+pub fn Term.end_at(self, place: Size) -> End {
+  range = match self {
+    :window(_, range) | :gap(_, _, range) => range
+  }
+
+  if place == 0 and range.min is not none { :min } else { :max }
 }
 
 // Returns the demands of all of these terms, or none if one names any other event.

@@ -1,0 +1,71 @@
+// Why some proposals can't stand under a depot's new limits, as the desk is told.
+part of negotiation
+
+// Where a demand comes from. Only a proposal's term has names in it, and those are handovers.
+pub type Source = line(LineEnd) | period(End) | proposal(neighbor: Text, id: Name, term: Term)
+
+pub data Link { demand: Demand, source: Source }
+
+pub type Objection = unshared(List<Proposal>) | impossible(links: List<Link>, shortfall: Int)
+
+// Returns none if the proposals can all be honored. Unlike a neighbor's loop, this one is through
+// the whole network, so each of its demands is something that the operator can edit or drop.
+pub fn objection(depot: Depot, proposals: [Proposal]) -> Objection? {
+  unshared = proposals.filter(proposal => proposal.demands(depot) is none)
+  if not unshared.is_empty() { return :unshared(unshared) }
+
+  :impossible(chain) = combine(depot, proposals).solve() else return none
+  proposed = sources_of(depot, proposals)
+
+  // If the depot makes a demand too, then dropping the proposal wouldn't help.
+  links = chain.map(demand => Link {
+    demand,
+    source: own_source(depot, demand)
+      else proposed.get(demand)
+      else panic("every demand has a source"),
+  })
+
+  :impossible(links, chain.sum(demand => demand.min))
+}
+
+fn own_source(depot: Depot, demand: Demand) -> Source? {
+  if depot.lines.get(demand) is some(line) { return :line(line) }
+  period = depot.limits.period
+  if demand.from == epoch and demand.to != epoch and demand.min == period.first {
+    return :period(:min)
+  }
+
+  if demand.to == epoch and demand.from != epoch and demand.min == -period.last {
+    return :period(:max)
+  }
+
+  none
+}
+
+// Returns the first proposal that makes each demand.
+fn sources_of(depot: Depot, proposals: [Proposal]) -> Map<Demand, Source> {
+  var sources = Map<Demand, Source>()
+  for proposal in proposals {
+    handovers = depot.shared_with(proposal.neighbor)
+    for end in proposal.terms.flat_map(ends_of) {
+      for demand in end.demands(handovers) else panic("a proposal's names are checked first") {
+        if not sources.has(demand) {
+          sources[demand] = :proposal(proposal.neighbor, proposal.id, end)
+        }
+      }
+    }
+  }
+
+  sources
+}
+
+// Returns each end that isn't open, written as it would be in a neighbor's loop.
+fn ends_of(term: Term) -> List<Term> {
+  names: List<Text> = match term {
+    :window(event, _) => [event]
+    :gap(from, to, _) => [from, to]
+  }
+
+  demands = term.demands(numbered(names)) else panic("those are its names")
+  demands.map(demand => term_for_demand(names, demand))
+}

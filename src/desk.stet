@@ -1,9 +1,57 @@
 // Answers the operator's desk.
 part of talk
 
-fn respond_to_desk(line: [u8]) -> Text {
+// Callers take turns by their names, and a name in TOKENS' usual form can't have a colon.
+const reloading = ":reload"
+
+// A start would refuse the depot's file, or couldn't read it.
+data BadFile { message: Text }
+
+fn respond_to_desk(file: cli.File, tokens: Tokens, line: [u8]) -> Text {
   match protocol.parse_for_desk(line) {
     :standing => protocol.standing(database.state().standing())
     :offer(neighbor) => show(neighbor)
+    :check(named) => check(file, named) catch BadFile(bad) { protocol.bad_file(bad.message) }
+
+    // Otherwise a slow reload could put an older reading of the file in force after a newer one.
+    :reload(named) => in_turn(reloading, () => {
+      reload(file, tokens, named) catch BadFile(bad) { protocol.bad_file(bad.message) }
+    })
   }
+}
+
+fn check(file: cli.File, named: Set<ProposalKey>) -> Text {
+  left = database.state().left_without(named) else fail Rejection.missing
+  reply_to_trial(read_afresh(file), left)
+}
+
+fn reload(file: cli.File, tokens: Tokens, named: Set<ProposalKey>) -> Text {
+  // This comes before any fault in the file. The change looks again, since reading takes a while.
+  if not database.state().has_all(named) { fail Rejection.missing }
+
+  depot = read_afresh(file)
+  match change(state => state.reload(depot, named)) {
+    :missing => fail Rejection.missing
+    :unworkable(left) => reply_to_trial(depot, left)
+    :done => {
+      Log.line("reloaded the depot's file, and dropped {named.size} of the proposals")
+      tokens.log_locked_out(depot)
+      protocol.ok([])
+    }
+  }
+}
+
+fn read_afresh(file: cli.File) -> Frozen<Depot> {
+  // The message leaves the file's path out, since that might name a crew member.
+  text = io.read_text(file.path()) catch e { fail BadFile { message: "{e.reason}" } }
+  in_background(() => {
+    Frozen.of(depot_file.parse(text) catch mistake { fail BadFile { message: "{mistake}" } })
+  })
+}
+
+fn reply_to_trial(depot: Depot, left: [Proposal]) -> Text {
+  in_background(() => {
+    found = negotiation.objection(depot, left) else return protocol.ok([])
+    protocol.objection(found)
+  })
 }

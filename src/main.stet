@@ -19,10 +19,11 @@ import ./negotiation { Proposal }
 import ./state { database, State }
 import ./talk
 
-// No neighbor is served until the saved proposals have been checked. Only that check drops one, and
-// only a signed-in neighbor's request proposes or withdraws one.
-claim before serve(_, _, _) { check_saved_proposals returned _ }
-claim never uses State.drop except [check_saved_proposals]
+// No neighbor is served until the saved proposals have been checked. Only that check or the desk's
+// reload drops one, and only a signed-in neighbor's request proposes or withdraws one.
+claim before serve(_, _, _, _) { check_saved_proposals returned _ }
+claim never uses State.drop except [check_saved_proposals, State.reload]
+claim never uses State.reload except [talk.respond_to_desk]
 claim never uses State.propose except [talk.respond]
 claim never uses State.withdraw except [talk.respond]
 claim never uses talk.respond except [talk.handle_connection]
@@ -111,7 +112,7 @@ fn put_in_force(depot: Frozen<Depot>) {
   })
 }
 
-fn serve(address: net.Address, identity: tls.Identity?, tokens: talk.Tokens) {
+fn serve(address: net.Address, identity: tls.Identity?, tokens: talk.Tokens, file: cli.File) {
   has_listened = listener.serve(
     address.host,
     address.port,
@@ -122,7 +123,7 @@ fn serve(address: net.Address, identity: tls.Identity?, tokens: talk.Tokens) {
         connection.start_tls(socket => Tls.accept(socket, ours, [], none) is :secured)
       }
 
-      talk.handle_connection(edit connection, tokens)
+      talk.handle_connection(edit connection, tokens, file)
     },
     talk.send_goodbye,
   )
@@ -137,16 +138,12 @@ fn main() {
   identity = load_identity(options)
   tokens = load_tokens()
   depot = Frozen.of(load_depot(options.depot))
-  for neighbor, _ in depot.handovers {
-    if not tokens.neighbors.has(neighbor) {
-      Log.line("neighbor {neighbor} has no token, so it can't call")
-    }
-  }
+  tokens.log_locked_out(depot)
 
   data: Path = options.data?.path() else "data"
   with saved_state.Store = database.open_in(data, saved_state.Options {}) {
     check_saved_proposals(depot, options.drop_misfits)
     put_in_force(depot)
-    database.upkeep().run(() => serve(options.listen, identity, tokens))
+    database.upkeep().run(() => serve(options.listen, identity, tokens, options.depot))
   }
 }

@@ -565,6 +565,10 @@ test "the desk's malformed request is rejected, and the connection stays open" {
     for request in ["STANDING north", "OFFER", "OFFER North", "OFFER north east"] {
       expect send("desk", request) == "ERR bad"
     }
+
+    for named in ["north", "north/", "/late", "East/late", "east/late/", "east/nope east late"] {
+      expect try_reload(named) == "ERR bad"
+    }
   })
 }
 
@@ -612,6 +616,153 @@ test "the desk isn't given the notices of a neighbor that once had its name" {
     start_with_a_notice()
     start(["TOKENS=east:east-0123456789abcdef", "DESK_TOKENS=north:north-0123456789abcdef"])
     sign_in("desk", "north")
+  })
+}
+
+// ## Reloads
+
+fn edit_depot(text: Str) { write_file("central.depot", text) }
+
+// Expects CHECK to change nothing, and then RELOAD to get the same reply, which it returns.
+fn try_reload(named: Str) -> Text {
+  before = what_is_shown()
+  reply = send("desk", "CHECK {named}")
+  expect what_is_shown() == before
+  expect send("desk", "RELOAD {named}") == reply
+  expect reply == "OK 0" or what_is_shown() == before
+  reply
+}
+
+fn what_is_shown() -> List<Text> {
+  [send("desk", "STANDING")]
+    + ["north", "east"].flat_map(name => [send(name, "SHOW"), send(name, "DROPPED")])
+}
+
+fn with_rest_until(time: Str) -> Text { central.replace("T06:00Z *", "T{time}Z *") }
+
+// These are the ticket's cases 2 and 3.
+fn move_the_rest() {
+  edit_depot(with_rest_until("09:00"))
+  expect try_reload("")
+    == dated("IMPOSSIBLE 3 15\nline 10 min\nline 11 min\nfrom north morning window t101 * 09:30")
+  expect send("north", "SHOW")
+    == dated("OK 3\nwindow t101 09:00 09:30\nwindow t202 13:30 14:45\ngap t101 t202 270 345")
+
+  edit_depot(with_rest_until("08:30"))
+  expect try_reload("") == "OK 0"
+  expect send("north", "SHOW")
+    == dated("OK 3\nwindow t101 09:15 09:30\nwindow t202 13:45 14:45\ngap t101 t202 270 330")
+}
+
+// Cases 4 and 5.
+fn drop_one_and_propose_it_again() {
+  edit_depot(later_relief)
+  expect try_reload("") == dated("""
+    IMPOSSIBLE 3 30
+    from north morning window t101 09:00 *
+    line 24 min
+    from east late window t303 * 16:30
+    """)
+  expect send("desk", "CHECK north/morning") == "OK 0"
+  expect send("desk", "STANDING") == both_standing
+  expect try_reload("east/late east/late") == "OK 0"
+  expect send("east", "DROPPED") == late_dropped and send("east", "LIST") == "OK 0"
+  expect send("east", "SHOW") == dated("OK 1\nwindow t303 17:00 19:00")
+  expect send("north", "DROPPED") == "OK 0" and send("north", "SHOW") == after_morning
+
+  scenarios.kill()
+  start([])
+  sign_in_again(east_notices: late_dropped)
+  expect send("east", late).starts_with("IMPOSSIBLE 2 30\n")
+  expect send("east", "DROPPED") == late_dropped
+  expect send("east", dated("PROPOSE late window t303 * 18:00"))
+    == dated("OK 1\nwindow t303 17:00 18:00")
+  expect send("east", "DROPPED") == "OK 0"
+}
+
+const late_dropped = "OK 1\ndropped late"
+
+fn sign_in_again(north_notices: Str = "OK 0", east_notices: Str = "OK 0") {
+  for caller in ["north", "east", "desk"] { scenarios.close(caller) }
+  sign_in("north", "north", north_notices)
+  sign_in("east", "east", east_notices)
+  sign_in("desk", "desk")
+}
+
+// Cases 6 and 7.
+fn spoil_the_file_and_start_on_it() {
+  edit_depot(later_relief.replace("\nend\n", "\n"))
+  expect try_reload("north") == "ERR bad"
+  expect try_reload("north/morning north/nope") == "ERR missing"
+  expect try_reload("north/morning")
+    == "REFUSED 1\n`end` is missing, so the file may have been cut short"
+  edit_depot(later_relief.replace("t101 north", "t101 east"))
+  expect try_reload("east/late") == "UNSHARED 1\nnorth morning"
+  expect send("desk", "STANDING") == both_standing.replace("16:30", "18:00")
+  expect send("north", "SHOW") == after_morning
+
+  send_sigterm()
+  start("{plain_start} --drop-misfits".words().map(word => Text(word)))
+  sign_in_again(north_notices: morning_dropped)
+  expect send("north", "WITHDRAW morning") == dated("OK 1\nwindow t202 11:15 16:15")
+  expect send("north", "DROPPED") == "OK 0"
+  expect send("north", "WITHDRAW morning") == "ERR missing"
+  expect try_reload("east/late") == "OK 0"
+  expect send("desk", "STANDING") == "OK 0"
+}
+
+test "the desk changes the limits through a day, and chooses which promises to give up" {
+  with_desk(() => {
+    move_the_rest()
+    drop_one_and_propose_it_again()
+    spoil_the_file_and_start_on_it()
+  })
+}
+
+test "a file that a start would refuse, or couldn't read, is refused without a name" {
+  with_desk(() => {
+    edit_depot(central_with("gap ana.on ana.off * 300"))
+    expect try_reload("east/late")
+      == "REFUSED 1\nlines 11, 12, 13, 14, 15, 24: these limits can't all hold within the period"
+    edit_depot(central_with("handover t1-ana north"))
+    expect try_reload("").starts_with("REFUSED 1\nlines 9, 24: neighbors see a handover's name")
+    write_file("central.depot", [0xff])
+    expect try_reload("") == "REFUSED 1\nit isn't UTF-8 text"
+    scenarios.remove_file("central.depot")
+    expect try_reload("") == "REFUSED 1\nno such file or folder"
+  })
+}
+
+test "a reload can renumber the events, and change the period and who shares what" {
+  with_desk(() => {
+    edit_depot(dated("""
+      period 09:15 16:00
+      event first
+      handover t303 east north
+      handover t101 north west
+      end
+      """))
+    since = checkpoint()
+    expect try_reload("") == "OK 0"
+    expect since.log_lines().any(line => line.contains("west") and line.contains("can't call"))
+    expect send("north", "SHOW") == dated("OK 2\nwindow t303 09:15 16:00\nwindow t101 09:15 09:30")
+    expect send("desk", "OFFER west") == dated("OK 1\nwindow t101 09:15 09:30")
+    expect send("north", "PROPOSE p window t202 * *") == "ERR unshared"
+    expect send("north", "PROPOSE p window t303 * *").starts_with("OK 2")
+  })
+}
+
+test "notices are in order of id, and aren't proposals that the desk can name" {
+  with_desk(() => {
+    for id in ["z", "a-1", "a"] {
+      expect send("north", "PROPOSE {id} window t101 * *").starts_with("OK")
+    }
+
+    expect try_reload("north/z east/late north/a-1") == "OK 0"
+    expect try_reload("north/a") == "OK 0"
+    expect send("north", "DROPPED") == "OK 3\ndropped a\ndropped a-1\ndropped z"
+    expect send("north", "LIST") == morning_listed
+    expect try_reload("north/a") == "ERR missing"
   })
 }
 

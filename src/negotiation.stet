@@ -18,6 +18,9 @@ import ./terms { End, Leg, Range, Term }
 
 pub data Proposal { neighbor: Text, id: Name, terms: List<Term> }
 
+// A neighbor, and its id for a proposal.
+pub type ProposalKey = (Text, Name)
+
 pub spec fn Proposal.is_shared(self, depot: Depot) -> Bool {
   every term in @terms { term.only_names(depot.shared_with(@neighbor)) }
 }

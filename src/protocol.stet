@@ -1,10 +1,15 @@
 // Reads a request's line, and writes a reply's.
 import ./names { Name }
-import ./negotiation { Conflict, Objection, Proposal, Source, Step }
+import ./negotiation { Conflict, Objection, Proposal, ProposalKey, Source, Step }
 import ./terms { Term }
 
 pub type Request = propose(id: Name, terms: List<Term>) | withdraw(id: Name) | show | list | dropped
-pub type DeskRequest = standing | offer(neighbor: Name)
+
+pub type DeskRequest =
+  | standing
+  | offer(neighbor: Name)
+  | check(Set<ProposalKey>)
+  | reload(Set<ProposalKey>)
 
 // Why a request was rejected. The caller gets "ERR" and the case's name, and never its own words.
 pub type Rejection =
@@ -13,7 +18,7 @@ pub type Rejection =
   | unknown   // There's no such command, or it's for the other kind of caller.
   | bad       // An argument is missing or malformed.
   | unshared  // A term names something other than a handover that's shared with the caller.
-  | missing   // The caller has no proposal or notice with that id.
+  | missing   // There's no such proposal, and no such notice to withdraw.
   | quota     // The caller's proposals would have too many terms.
   | down      // The change may or may not have been saved.
   | long      // The line is too long.
@@ -38,9 +43,12 @@ pub fn parse(line: [u8]) -> Request {
 }
 
 pub fn parse_for_desk(line: [u8]) -> DeskRequest {
-  match words_of(line) {
+  words = words_of(line)
+  match words {
     ["STANDING"] => :standing
     ["OFFER", neighbor] => :offer(parse_name(neighbor))
+    ["CHECK", ..] => :check(Set.of(words[1..].map(word => parse_key(word))))
+    ["RELOAD", ..] => :reload(Set.of(words[1..].map(word => parse_key(word))))
     ["STANDING" | "OFFER", ..] => fail Rejection.bad
     else => fail Rejection.unknown
   }
@@ -52,6 +60,11 @@ fn words_of(line: [u8]) -> List<Str> {
 }
 
 fn parse_name(word: Str) -> Name { Name.of(word) else fail Rejection.bad }
+
+fn parse_key(word: Str) -> ProposalKey {
+  (neighbor, some(id)) = word.cut('/') else fail Rejection.bad
+  (parse_name(neighbor), parse_name(id))
+}
 
 fn parse_terms(text: Str) -> List<Term> {
   text.split(';').map(term => terms.parse(term.words().list()) else fail Rejection.bad)
@@ -100,6 +113,8 @@ pub fn refusal(conflict: Conflict) -> Text {
   proof flat_map_same(lines, line => line.bytes + "\n", conflict.steps, step => line_for(step))
   with_lines("IMPOSSIBLE {lines.size} {conflict.shortfall}", lines)
 }
+
+pub fn bad_file(message: Text) -> Text { with_lines("REFUSED 1", [message]) }
 
 pub fn objection(found: Objection) -> Text {
   match found {

@@ -6,7 +6,7 @@ import server/saved_state
 import server/store
 import ./depot { Depot }
 import ./names { Name }
-import ./negotiation { Proposal }
+import ./negotiation { Proposal, ProposalKey }
 import ./terms { Term }
 
 // The most terms that one neighbor's standing proposals may have between them.
@@ -197,4 +197,27 @@ pub fn State.drop(edit self, proposals: [Proposal]) {
     @proposals.remove((proposal.neighbor, proposal.id))
     @notices.put((proposal.neighbor, proposal.id), Notice {})
   }
+}
+
+pub fn State.has_all(self, named: Set<ProposalKey>) -> Bool {
+  named.all(key => @proposals.has(key))
+}
+
+// Returns the standing proposals that aren't named, or none if one that's named isn't standing.
+pub fn State.left_without(self, named: Set<ProposalKey>) -> List<Proposal>? {
+  if not @has_all(named) { return none }
+  @standing().filter(proposal => not named.has((proposal.neighbor, proposal.id)))
+}
+
+// `unworkable` holds the proposals that would have been left.
+pub type Reload = done | missing | unworkable(List<Proposal>)
+
+// Drops the named proposals and puts the depot in force, unless it can't honor the rest.
+pub fn State.reload(edit self, depot: Frozen<Depot>, named: Set<ProposalKey>) -> Reload {
+  left = @left_without(named) else return :missing
+  if not negotiation.is_workable(depot, left) { return :unworkable(left) }
+
+  @drop(@standing().filter(proposal => named.has((proposal.neighbor, proposal.id))))
+  @put_in_force(depot)
+  :done
 }

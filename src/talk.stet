@@ -2,7 +2,9 @@
 // gets its reply only once it's safely on disk, and a read sees only what's on disk.
 part desk
 
+import cli
 import cores
+import io
 import net
 import server/auth_throttle
 import server/config
@@ -10,7 +12,8 @@ import server/listener
 import server/rules
 import server/slots
 import ./depot { Depot }
-import ./negotiation { Proposal }
+import ./depot_file
+import ./negotiation { Proposal, ProposalKey }
 import ./protocol { Rejection }
 import ./state { database, State }
 
@@ -28,10 +31,18 @@ pub const options: listener.Options = listener.Options {
 // No name and no token is in both.
 pub data Tokens { neighbors: config.Tokens, desk: config.Tokens }
 
+pub fn Tokens.log_locked_out(self, depot: Depot) {
+  for neighbor, _ in depot.handovers {
+    if not @neighbors.has(neighbor) {
+      Log.line("neighbor {neighbor} has no token, so it can't call")
+    }
+  }
+}
+
 type Side = neighbor | desk
 data Caller { side: Side, name: Text }
 
-pub fn handle_connection(edit connection: listener.Connection, tokens: Tokens) {
+pub fn handle_connection(edit connection: listener.Connection, tokens: Tokens, file: cli.File) {
   claim before respond(neighbor, _) {
     last sign_in returned caller and caller.side is :neighbor and caller.name == neighbor
   }
@@ -40,7 +51,7 @@ pub fn handle_connection(edit connection: listener.Connection, tokens: Tokens) {
     last sign_in returned caller and caller.side is :neighbor and caller.name == neighbor
   }
 
-  claim before respond_to_desk(_) { last sign_in returned caller and caller.side is :desk }
+  claim before respond_to_desk(_, _, _) { last sign_in returned caller and caller.side is :desk }
 
   caller = sign_in(edit connection, tokens) catch Rejection(reason) {
     return connection.send(protocol.rejected(reason))
@@ -54,7 +65,7 @@ pub fn handle_connection(edit connection: listener.Connection, tokens: Tokens) {
   loop {
     connection.mark_idle()  // A shutdown doesn't wait for a connection that is between requests.
     line = connection.read_line(max_line_size)
-    reply = respond_in_turn(caller, line) catch Rejection(reason) {
+    reply = respond_in_turn(caller, tokens, file, line) catch Rejection(reason) {
       // The caller may be speaking another protocol, so its later lines mustn't run as commands.
       if reason is :unknown { return connection.send(protocol.rejected(reason)) }
       protocol.rejected(reason)
@@ -95,10 +106,10 @@ fn owner_of(token: Str, listed: config.Tokens, socket: net.Conn) -> Text? {
 
 // A caller has one request in progress at a time, so that it can't crowd the others out by opening
 // many connections.
-fn respond_in_turn(caller: Caller, line: [u8]) -> Text {
+fn respond_in_turn(caller: Caller, tokens: Tokens, file: cli.File, line: [u8]) -> Text {
   in_turn(caller.name, () => match caller.side {
     :neighbor => respond(caller.name, line)
-    :desk => respond_to_desk(line)
+    :desk => respond_to_desk(file, tokens, line)
   })
 }
 
@@ -162,9 +173,10 @@ fn reply_with_notices(neighbor: Str) -> Text {
   protocol.notices(database.state().notices_of(neighbor))
 }
 
-// A large depot's reply takes a while to work out, and other neighbors are served meanwhile.
-fn in_background(write_reply: pure fn() -> Text uses nothing) -> Text {
-  cores.compute(write_reply) else fail listener.EndReason.aborted
+// A large depot takes a while to read or to reply for, and other callers are served meanwhile.
+fn in_background<T: Copy + Owned, E: Copy>(work: pure fn() -> T fails E uses nothing) -> T
+    fails E | listener.EndReason {
+  cores.compute(work) else fail listener.EndReason.aborted
 }
 
 pub fn send_goodbye(socket: net.Conn, reason: listener.EndReason) {

@@ -766,6 +766,150 @@ test "notices are in order of id, and aren't proposals that the desk can name" {
   })
 }
 
+// ## Reloads that race or fail
+
+// Sends a request that has to wait, and leaves it waiting.
+fn begin(connection: Str, request: Str) {
+  expect write_bytes(connection, "{request}\n", 1s).bytes() == ""
+}
+
+fn reply_on(connection: Str) -> Text {
+  write_bytes(connection, "", 30s).bytes().utf8_lossy().trim_end()
+}
+
+test "when a proposal and a reload want the same freedom at once, just one gets it" {
+  with_desk(() => {
+    expect send("east", "WITHDRAW late").starts_with("OK")
+    edit_depot(later_relief)
+    (desk, east) =
+      simulate(only: [], () => tasks.all(() => send("desk", "RELOAD"), () => send("east", late)))
+    if desk == "OK 0" {
+      expect east.starts_with("IMPOSSIBLE 2 30\n")
+      expect send("east", "SHOW") == dated("OK 1\nwindow t303 17:00 19:00")
+    } else {
+      expect desk.starts_with("IMPOSSIBLE 3 30\n")
+      expect east == dated("OK 1\nwindow t303 15:15 16:30") and send("east", "SHOW") == east
+    }
+  })
+}
+
+test "a reply that races a reload is wholly from before it, or wholly from after" {
+  with_desk(() => {
+    request = each("SHOW", morning, "WITHDRAW spare")
+    expect send("north", "PROPOSE spare window t101 * *").starts_with("OK")
+    before = send("north", "SHOW")
+    edit_depot(with_rest_until("08:30"))
+    (desk, north) = simulate(
+      only: [],
+      () => tasks.all(() => send("desk", "RELOAD east/late"), () => send("north", request)),
+    )
+    after = dated("OK 3\nwindow t101 09:15 09:30\nwindow t202 13:45 16:00\ngap t101 t202 270 390")
+    expect desk == "OK 0" and send("north", "SHOW") == after
+    expect north == before or north == after
+  })
+}
+
+test "when two desks drop a proposal as it's withdrawn, it goes just once, and leaves no notice" {
+  with_desk(() => {
+    sign_in("night", "night")
+    (desk, night, east) = simulate(
+      only: [],
+      () => tasks.all(
+        () => send("desk", "RELOAD east/late"),
+        () => send("night", "RELOAD east/late"),
+        () => send("east", "WITHDRAW late"),
+      ),
+    )
+    expect [desk, night].sorted() is ["ERR missing", "ERR missing" | "OK 0"]
+    expect east == dated("OK 1\nwindow t303 15:15 19:00") and send("east", "DROPPED") == "OK 0"
+  })
+}
+
+test "nothing shows of a reload until it's saved, and a later proposal is judged by it" {
+  with_desk(() => {
+    before = send("north", "SHOW")
+    edit_depot(later_relief)
+    set_disk_fault(:slow(5s))
+    begin("desk", "RELOAD east/late")
+    expect send("north", "SHOW") == before and send("east", "DROPPED") == "OK 0"
+    begin("east", late)
+    expect reply_on("desk") == "OK 0"
+    expect reply_on("east").starts_with("IMPOSSIBLE 2 30\n")
+  })
+}
+
+test "a reload counts a change that's still being saved" {
+  with_desk(() => {
+    edit_depot(later_relief)
+    set_disk_fault(:slow(5s))
+    begin("east", "WITHDRAW late")
+    named = each("", "east/late")
+    begin("desk", "RELOAD {named}")
+    expect send("north", "SHOW").ends_with("gap t101 t202 270 345")
+    expect reply_on("east") == dated("OK 1\nwindow t303 15:15 19:00")
+    expect reply_on("desk") == if named == "" { "OK 0" } else { "ERR missing" }
+  })
+}
+
+test "a reload that relies on a withdrawal isn't put in force if that can't be saved" {
+  with_desk(() => {
+    edit_depot(later_relief)
+
+    // The withdrawal's sync, which is going to fail, has to wait for that of North's change.
+    set_disk_fault(:slow(5s))
+    begin("north", "PROPOSE spare window t101 * *")
+    begin("east", "WITHDRAW late")
+    begin("desk", "RELOAD")
+    set_disk_fault(:error)
+    expect reply_on("east") == "ERR down" and reply_on("desk") == "ERR down"
+    expect send("east", "SHOW") == dated("OK 1\nwindow t303 15:15 16:30")
+  })
+}
+
+test "reloads take turns, and don't hold up the desk's other requests" {
+  with_desk(() => {
+    sign_in("night", "night")
+    set_disk_fault(:slow(15s))
+    begin("desk", "RELOAD east/late")
+    expect send("night", "CHECK") == "OK 0"
+    begin("night", "RELOAD")
+    expect reply_on("night") == "ERR busy"
+    set_disk_fault(:ok)
+    expect reply_on("desk") == "OK 0"
+  })
+}
+
+test "a reload that can't be saved neither loads nor drops anything" {
+  with_desk(() => {
+    before = what_is_shown()
+    edit_depot(later_relief)
+    set_disk_fault(:full)
+    expect send("desk", "RELOAD east/late") == "ERR down"
+    expect what_is_shown() == before
+
+    set_disk_fault(:ok)
+    expect try_reload("east/late") == "OK 0"
+  })
+}
+
+test "whatever fails, a reload drops all or none, each with its notice, and a confirmed one is kept" {
+  with_desk(() => {
+    edit_depot(with_rest_until("08:30"))
+    reply = simulate(() => send("desk", "RELOAD north/morning east/late"))
+    power_loss()
+    start([])
+
+    sign_in("night", "night")
+    standing = send("night", "STANDING")
+    if standing == "OK 0" {
+      sign_in_again(morning_dropped, late_dropped)
+    } else {
+      expect standing == both_standing and reply != "OK 0"
+      sign_in_again()
+    }
+  })
+}
+
 // ## Connections
 
 test "a neighbor signs in, and has no proposals at first" {

@@ -22,11 +22,14 @@ type Span = Int where -4 <= it <= 4
 type Limit = window(Event, Time?, Time?) | gap(Event, Event, Span?, Span?)
 type Limits = List<Limit> where 1 <= it.size <= 2
 
+type Keys = List<(Neighbor, Id)> where it.size <= 2
+
 type Action =
   | propose(Neighbor, Id, Limits)
   | withdraw(Neighbor, Id)
   | crash
   | new_limits([Limit; 5])
+  | reload([Limit; 5], Keys)
 
 type Actions = List<Action> where it.size <= 16
 type Standing = Map<(Neighbor, Id), List<Limit>>
@@ -152,6 +155,53 @@ fn expect_loop(reply: Str, neighbor: Neighbor, own: [Limit], tried: Standing) {
   expect schedules(steps).is_empty()
 }
 
+// The same for the desk's loop, where each step has to be the very end that its source has.
+fn expect_desk_loop(reply: Str, own: [Limit], left: Standing) {
+  lines = reply.lines()
+  cited = lines[1..].map(line => cited_leg(line.words().list(), own, left))
+
+  // A line for the period doesn't say which event it's about, but the lines beside it do.
+  legs = List.filled_by(cited.size, i => {
+    cited[i]
+      else if lines[i + 1] == "period min" {
+        Leg { from: none, to: cited[(i + 1) % cited.size]?.from, minutes: 0 }
+      } else {
+        Leg { from: cited[(i + cited.size - 1) % cited.size]?.to, to: none, minutes: -4 }
+      }
+  })
+
+  for i, leg in legs { expect leg.to == legs[(i + 1) % legs.size].from }
+  shortfall = legs.sum(leg => leg.minutes)
+  expect shortfall > 0 and lines[0] == "IMPOSSIBLE {legs.size} {shortfall}"
+}
+
+// Returns none for an end of the period.
+fn cited_leg(words: [Str], own: [Limit], left: Standing) -> Leg? {
+  match words {
+    ["period", "min" | "max"] => none
+    ["line", number, end] => {
+      limit = own[(number.to_int() else panic("no line")) - first_limit_line]
+      half: Limit = match (limit, end) {
+        (:window(event, min, _), "min") => :window(event, min, none)
+        (:window(event, _, max), "max") => :window(event, none, max)
+        (:gap(from, to, min, _), "min") => :gap(from, to, min, none)
+        (:gap(from, to, _, max), "max") => :gap(from, to, none, max)
+        else => panic("not an end")
+      }
+
+      half.leg()
+    }
+    ["from", name, id, ..] => {
+      neighbor = Neighbor.from_name(name) else panic("no neighbor")
+      source = left[(neighbor, Id.from_name(id) else panic("no id"))]
+      leg = read_limit(words[3..]).leg()
+      expect source.any(limit => limit.ends().any(end => end.leg() == leg))
+      leg
+    }
+    else => panic("not a line of a loop")
+  }
+}
+
 // Returns a limit for each end that isn't open.
 fn Limit.ends(self) -> List<Limit> {
   ends: List<Limit?> = match self {
@@ -196,6 +246,8 @@ fn written(limits: [Limit], separator: Str) -> Text {
   lines.join(separator)
 }
 
+const first_limit_line = 7
+
 fn depot_text(own: [Limit]) -> Text {
   """
     period {time_text(0)} {time_text(4)}
@@ -227,6 +279,13 @@ fn read_limit(words: [Str]) -> Limit {
 
 // ## The comparison
 
+fn ask_desk(request: Str) -> Text {
+  expect write_bytes("desk", "HELLO desk-0123456789abcdef\n", 10s).bytes() == "OK 0\n"
+  answer = write_bytes("desk", "{request}\n", 10s).bytes().utf8_lossy()
+  scenarios.close("desk")
+  answer.trim_end()
+}
+
 // Signs in on a new connection, and returns the reply to one request.
 fn ask(neighbor: Neighbor, request: Str) -> Text {
   reply = write_bytes("caller", "HELLO {neighbor.name}-0123456789abcdef\n", 10s)
@@ -237,7 +296,8 @@ fn ask(neighbor: Neighbor, request: Str) -> Text {
 }
 
 const tokens = "TOKENS=north:north-0123456789abcdef,east:east-0123456789abcdef"
-const settings: List<Str> = ["--depot", "depot", "--listen", "127.0.0.1:8090", tokens]
+const desk_tokens = "DESK_TOKENS=desk:desk-0123456789abcdef"
+const settings: List<Str> = ["--depot", "depot", "--listen", "127.0.0.1:8090", tokens, desk_tokens]
 const arguments: List<Text> = ["--depot", "depot", "--listen", "127.0.0.1:8090"]
 
 // Restarts the server on these limits. It has to name every misfit, and drop them only when told.
@@ -260,6 +320,33 @@ fn restart_with(own: [Limit], edit standing: Standing, edit notices: Notices) {
   }
 
   start(arguments)
+}
+
+// Returns whether the limits were put in force.
+fn reload_with(own: [Limit], drawn: Keys, edit standing: Standing, edit notices: Notices) -> Bool {
+  write_file("depot", depot_text(own))
+  if drawn.any(key => not standing.has(key)) {
+    expect ask_desk("RELOAD {written_keys(drawn)}") == "ERR missing"
+  }
+
+  named = drawn.filter(key => standing.has(key))
+  var left = copy standing
+  left.retain((key, _) => not named.has(key))
+  reply = ask_desk("CHECK {written_keys(named)}")
+  expect ask_desk("RELOAD {written_keys(named)}") == reply
+  if schedules(all_limits(own, left)).is_empty() {
+    expect_desk_loop(reply, own, left)
+    return false
+  }
+
+  expect reply == "OK 0"
+  standing = left
+  notices.extend(named)
+  true
+}
+
+fn written_keys(keys: [(Neighbor, Id)]) -> Text {
+  keys.map(((neighbor, id)) => "{neighbor.name}/{id.name}").join(" ")
 }
 
 fn play(action: Action, edit own: List<Limit>, edit standing: Standing, edit notices: Notices) {
@@ -294,6 +381,19 @@ fn play(action: Action, edit own: List<Limit>, edit standing: Standing, edit not
       own = workable_part(drawn)
       restart_with(own, edit standing, edit notices)
     }
+    :reload(drawn, keys) => {
+      limits = workable_part(drawn)
+      if reload_with(limits, keys, edit standing, edit notices) { own = limits }
+      write_file("depot", depot_text(own))
+    }
+  }
+}
+
+fn expect_agreement(own: [Limit], standing: Standing, notices: Notices) {
+  for neighbor in Neighbor.all {
+    expect ask(neighbor, "SHOW") == expected_offer(neighbor, all_limits(own, standing))
+    expect ask(neighbor, "LIST") == expected_list(neighbor, standing)
+    expect ask(neighbor, "DROPPED") == expected_notices(neighbor, notices)
   }
 }
 
@@ -308,11 +408,28 @@ test "the server agrees with a model that tries every schedule" (
     var standing: Standing = Map(), notices: Notices = Set()
     for action in actions {
       play(action, edit own, edit standing, edit notices)
-      for neighbor in Neighbor.all {
-        expect ask(neighbor, "SHOW") == expected_offer(neighbor, all_limits(own, standing))
-        expect ask(neighbor, "LIST") == expected_list(neighbor, standing)
-        expect ask(neighbor, "DROPPED") == expected_notices(neighbor, notices)
-      }
+      expect_agreement(own, standing, notices)
+    }
+  })
+}
+
+// Drawn actions seldom reload over proposals that conflict. So these begin by pinning each
+// handover to a minute.
+test "a reload over pinned handovers agrees with the model" (
+  times: [Time; 4],
+  reloads: [([Limit; 5], Keys); 4],
+) with scenarios {
+  set_time_limit(120s)
+  scenarios.run(main.main, settings: settings, files: [("depot", depot_text([]))], () => {
+    var own = List<Limit>(), standing: Standing = Map(), notices: Notices = Set()
+    for i, time in times {
+      pin: Limits = [:window(Event.all[i], time, time)]
+      play(:propose(Neighbor.all[i / 2], Id.all[i % 2], pin), edit own, edit standing, edit notices)
+    }
+
+    for (drawn, keys) in reloads {
+      play(:reload(drawn, keys), edit own, edit standing, edit notices)
+      expect_agreement(own, standing, notices)
     }
   })
 }

@@ -1,5 +1,6 @@
 #!/usr/bin/env python3
-"""Runs the built server on a large depot, with every neighbor at its quota and calling at once."""
+"""Runs the built server on a large depot, with every neighbor at its quota and calling at once,
+and then has the desk reload it."""
 import datetime
 import os
 import random
@@ -16,6 +17,7 @@ MINUTES = 14 * 24 * 60
 PORT = int(os.environ["PORT"])
 
 rng = random.Random(1)
+dropped = {}  # each neighbor's notices
 
 # A schedule that every limit and proposal below allows, so every reply has to allow it too.
 planned = {}
@@ -55,7 +57,8 @@ def depot_file():
 def start():
     tokens = ",".join(f"{neighbor}:{neighbor}-0123456789abcdef" for neighbor in NEIGHBORS)
     command = [os.environ["PROGRAM"], "--depot", "depot", "--listen", f"127.0.0.1:{PORT}"]
-    server = subprocess.Popen(command, env={**os.environ, "TOKENS": tokens}, stdout=subprocess.PIPE)
+    env = {**os.environ, "TOKENS": tokens, "DESK_TOKENS": "desk:desk-0123456789abcdef"}
+    server = subprocess.Popen(command, env=env, stdout=subprocess.PIPE)
     assert server.stdout.readline().startswith(b"listening")
     return server
 
@@ -65,7 +68,9 @@ def ask(neighbor, request):
     with socket.create_connection(("127.0.0.1", PORT), timeout=120) as connection:
         connection.sendall(f"HELLO {neighbor}-0123456789abcdef\n{request}\n".encode())
         replies = connection.makefile()
-        assert replies.readline() == "OK 0\n"
+        notices = [f"dropped {id}\n" for id in dropped.get(neighbor, [])]
+        for line in [f"OK {len(notices)}\n"] + notices:
+            assert replies.readline() == line
         header = replies.readline().strip()
         count = 0 if header.startswith("ERR") else int(header.split()[1])
         return [header] + [replies.readline().strip() for _ in range(count)]
@@ -118,8 +123,44 @@ def negotiate():
     return before, narrowed
 
 
-with open("depot", "w") as file:
-    file.write(depot_file())
+def write_depot(text):
+    with open("depot", "w") as file:
+        file.write(text)
+
+
+def reload(before, narrowed):
+    """Leaves the depot as it was, and n7's proposal dropped."""
+    standing = timed("desk", "STANDING")
+    assert [line.split()[:2] for line in standing[1:]] == [[n, "bulk"] for n in NEIGHBORS]
+    assert timed("desk", "OFFER n0") == narrowed
+
+    # The crews could manage this, but the proposals leave it a minute too little.
+    gaps = (line.split() for line in narrowed if line.startswith("gap"))
+    was = {tuple(line.split()[1:3]): line.split()[-1] for line in before}
+    _, first, second, _, high = next(gap for gap in gaps if was.get((gap[1], gap[2]), gap[4]) != gap[4])
+    write_depot(depot.replace("\nend", f"\ngap {first} {second} {int(high) + 1} *\nend"))
+    refusal = timed("desk", "CHECK")
+    assert refusal[0].startswith("IMPOSSIBLE") and refusal[0].endswith(" 1"), refusal
+    assert f"line {len(depot.splitlines())} min" in refusal
+    assert not any("driver" in line for line in refusal)
+    assert timed("desk", "RELOAD") == refusal
+
+    # Every event gets another number, while the neighbors go on asking.
+    write_depot(depot.replace("\nhandover", "\nevent spare\nhandover", 1))
+    with ThreadPoolExecutor(2) as pool:
+        shown = pool.map(lambda _: ask("n0", "SHOW"), range(2))
+        assert timed("desk", "RELOAD") == ["OK 0"]
+        assert all(reply == narrowed for reply in shown)
+
+    write_depot(depot.replace(" n7\n", " gone\n"))
+    assert timed("desk", "RELOAD") == ["UNSHARED 1", "n7 bulk"]
+    write_depot(depot)
+    assert timed("desk", "RELOAD" + " n7/bulk" * (MAX_LINE // 8 - 1)) == ["OK 0"]
+    dropped["n7"] = ["bulk"]
+
+
+depot = depot_file()
+write_depot(depot)
 
 server = start()
 try:
@@ -129,6 +170,7 @@ try:
 
     server = start()
     assert ask("n0", "SHOW") == narrowed
+    reload(before, narrowed)
     for neighbor in NEIGHBORS:
         check_offer(neighbor, ask(neighbor, "WITHDRAW bulk"))
     assert ask("n0", "SHOW") == before

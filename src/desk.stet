@@ -21,11 +21,15 @@ fn respond_to_desk(file: cli.File, tokens: Tokens, line: [u8]) -> Text {
 }
 
 fn check(file: cli.File, named: Set<ProposalKey>) -> Text {
+  claim never uses saved_state.Database.change
+
   left = database.state().left_without(named) else fail Rejection.missing
   reply_to_trial(read_afresh(file), left)
 }
 
 fn reload(file: cli.File, tokens: Tokens, named: Set<ProposalKey>) -> Text {
+  claim before State.reload(_, loaded, dropped) { identical(dropped, named) and loaded.is_sound() }
+
   // This comes before any fault in the file. The change looks again, since reading takes a while.
   if not database.state().has_all(named) { fail Rejection.missing }
 
@@ -42,6 +46,8 @@ fn reload(file: cli.File, tokens: Tokens, named: Set<ProposalKey>) -> Text {
 }
 
 fn read_afresh(file: cli.File) -> Frozen<Depot> {
+  claim if succeeds { result.is_sound() }
+
   // The message leaves the file's path out, since that might name a crew member.
   text = io.read_text(file.path()) catch e { fail BadFile { message: "{e.reason}" } }
   in_background(() => {

@@ -142,6 +142,24 @@ pub fn withdrawing_restores_every_offer(edit state: State, proposal: Proposal, a
   negotiation.offer(depot, before, asker) == negotiation.offer(state.depot(), after, asker)
 }
 
+// CHECK's answer is RELOAD's, if nothing happens in between.
+pub fn a_check_foretells_the_reload(
+  edit state: State,
+  depot: Frozen<Depot>,
+  named: Set<ProposalKey>,
+) -> Bool {
+  claim result
+
+  checked = state.left_without(named)
+  match (checked, state.reload(depot, named)) {
+    (none, :missing) => true
+    (some(left), :done) => negotiation.objection(depot, left) is none
+    (some(left), :unworkable(judged)) =>
+      judged == left and negotiation.objection(depot, left) is not none
+    else => false
+  }
+}
+
 proof fn has_key_if_listed(state: State, neighbor: Str, id: Name, standing: [Proposal]) {
   require every proposal: Proposal { standing.has(proposal) == state.stands(proposal) }
   claim state.proposals.has((neighbor, id))

@@ -29,6 +29,15 @@ claim never uses State.withdraw except [talk.respond]
 claim never uses talk.respond except [talk.handle_connection]
 claim never uses talk.respond_to_desk except [talk.handle_connection]
 
+// The limits in force are those that were checked, until a reload replaces them.
+claim before serve(_, _, _, _) { put_in_force returned _ }
+
+claim before put_in_force(depot) {
+  last check_saved_proposals(checked, _) returned _ and identical(checked, depot.value)
+}
+
+claim never uses State.put_in_force except [put_in_force, State.reload]
+
 // That check is against a file that was accepted, so one that's refused costs no saved proposal.
 claim before check_saved_proposals(depot, _) {
   last depot_file.parse returned accepted and accepted == depot

@@ -8,9 +8,51 @@ pub data Link { demand: Demand, source: Source }
 
 pub type Objection = unshared(List<Proposal>) | impossible(links: List<Link>, shortfall: Int)
 
+// Whether a source makes the demand. A proposal's has to be one end of one of its terms.
+spec fn makes(source: Source, demand: Demand, depot: Depot, proposals: [Proposal]) -> Bool {
+  match source {
+    :line(line) => depot.lines.get(demand) == line
+    :period(:min) =>
+      demand.from == epoch and demand.to != epoch and demand.min == depot.limits.period.first
+    :period(:max) =>
+      demand.from != epoch and demand.to == epoch and demand.min == -depot.limits.period.last
+    :proposal(neighbor, id, end) => end.only_names(depot.shared_with(neighbor))
+      and end.makes(demand, depot.shared_with(neighbor))
+      and any proposal in proposals {
+        proposal.neighbor == neighbor
+          and proposal.id == id
+          and any term in proposal.terms { is_end_of(end, term) }
+      }
+  }
+}
+
+spec fn is_end_of(end: Term, term: Term) -> Bool {
+  end.legs().size == 1 and term.legs().has(end.legs()[0])
+}
+
 // Returns none if the proposals can all be honored. Unlike a neighbor's loop, this one is through
 // the whole network, so each of its demands is something that the operator can edit or drop.
 pub fn objection(depot: Depot, proposals: [Proposal]) -> Objection? {
+  claim (result is none) == can_honor(depot, proposals)
+  claim (result is some(:unshared(_)))
+    == any proposal in proposals { not proposal.is_shared(depot) }
+  claim if result is some(:unshared(listed)) {
+    listed == proposals.filter(proposal => not proposal.is_shared(depot))
+  }
+
+  // Each demand begins where the last one ended, all the way round, and they ask for too much.
+  claim if result is some(:impossible(links, shortfall)) {
+    links.size > 0
+      and (every i in 1..links.size { links[i].demand.from == links[i - 1].demand.to })
+      and links[0].demand.from == links[links.size - 1].demand.to
+      and shortfall == links.sum(link => link.demand.min)
+      and shortfall > 0
+  }
+
+  claim if result is some(:impossible(links, _)) {
+    every link in links { makes(link.source, link.demand, depot, proposals) }
+  }
+
   unshared = proposals.filter(proposal => proposal.demands(depot) is none)
   if not unshared.is_empty() { return :unshared(unshared) }
 
@@ -44,6 +86,8 @@ fn own_source(depot: Depot, demand: Demand) -> Source? {
 
 // Returns the first proposal that makes each demand.
 fn sources_of(depot: Depot, proposals: [Proposal]) -> Map<Demand, Source> {
+  claim every demand, source in result { makes(source, demand, depot, proposals) }
+
   var sources = Map<Demand, Source>()
   for proposal in proposals {
     handovers = depot.shared_with(proposal.neighbor)
@@ -61,6 +105,8 @@ fn sources_of(depot: Depot, proposals: [Proposal]) -> Map<Demand, Source> {
 
 // Returns each end that isn't open, written as it would be in a neighbor's loop.
 fn ends_of(term: Term) -> List<Term> {
+  claim every end in result { is_end_of(end, term) }
+
   names: List<Text> = match term {
     :window(event, _) => [event]
     :gap(from, to, _) => [from, to]

@@ -200,11 +200,22 @@ pub fn State.drop(edit self, proposals: [Proposal]) {
 }
 
 pub fn State.has_all(self, named: Set<ProposalKey>) -> Bool {
+  claim result == every key in named { @proposals.has(key) }
+
   named.all(key => @proposals.has(key))
+}
+
+spec fn State.would_leave(self, named: Set<ProposalKey>, left: [Proposal]) -> Bool {
+  every proposal: Proposal {
+    left.has(proposal) == (@stands(proposal) and not named.has((proposal.neighbor, proposal.id)))
+  }
 }
 
 // Returns the standing proposals that aren't named, or none if one that's named isn't standing.
 pub fn State.left_without(self, named: Set<ProposalKey>) -> List<Proposal>? {
+  claim (result is not none) == every key in named { @proposals.has(key) }
+  claim if result is some(left) { @would_leave(named, left) }
+
   if not @has_all(named) { return none }
   @standing().filter(proposal => not named.has((proposal.neighbor, proposal.id)))
 }
@@ -214,10 +225,37 @@ pub type Reload = done | missing | unworkable(List<Proposal>)
 
 // Drops the named proposals and puts the depot in force, unless it can't honor the rest.
 pub fn State.reload(edit self, depot: Frozen<Depot>, named: Set<ProposalKey>) -> Reload {
+  // It happens whole or not at all.
+  claim result is :done or identical(self, old self)
+  claim if result is :done {
+    identical(@depot(), depot) and every key: ProposalKey {
+      @proposals.get(key) == (if named.has(key) { none } else { (old @proposals).get(key) })
+        and @notices.has(key) == (named.has(key) or (old @notices).has(key))
+    }
+  }
+
+  // The schedule stays possible, and nothing that's possible is refused as unworkable.
+  claim if result is :done { negotiation.can_honor(@depot(), @standing()) }
+  claim if result is :unworkable(left) {
+    (old self).would_leave(named, left) and not negotiation.can_honor(depot, left)
+  }
+
+  claim (result is :missing) == any key in named { not (old @proposals).has(key) }
+
   left = @left_without(named) else return :missing
   if not negotiation.is_workable(depot, left) { return :unworkable(left) }
 
-  @drop(@standing().filter(proposal => named.has((proposal.neighbor, proposal.id))))
+  dropped = @standing().filter(proposal => named.has((proposal.neighbor, proposal.id)))
+  prove every key: ProposalKey {
+    named.has(key) == any proposal in dropped { key == (proposal.neighbor, proposal.id) }
+  } by {
+    if named.has(key) and @proposals.get(key) is some(terms) {
+      prove dropped.has(Proposal { neighbor: key.0, id: key.1, terms })
+    }
+  }
+
+  @drop(dropped)
   @put_in_force(depot)
+  proof negotiation.fewer_can_be_honored(depot, left, @standing())
   :done
 }

@@ -10,6 +10,7 @@ import server/auth_throttle
 import server/config
 import server/listener
 import server/rules
+import server/saved_state
 import server/slots
 import ./depot { Depot }
 import ./depot_file

@@ -36,5 +36,6 @@ None.
 - A neighbor in one of the desk's arguments has to be a name, or the request gets `ERR bad`. It needn't have a token.
 - In the desk's loop, a demand that the depot and a proposal both make is shown as the depot's. Of several lines that make it, the last is shown, and of several proposals, the first.
 - A `CHECK` reserves nothing, so a proposal or an edit that comes after it can still get the `RELOAD` refused.
+- A token is tried against the neighbors' list and then the desk's. For a token under 16 bytes, each miss counts toward a public address's limit on wrong guesses.
 - A connection is closed after 5 idle minutes, or if a line takes over 30 seconds to arrive.
 - A gap's ends are within 9,999,999,999 minutes of 0, and a time is in the years 0 to 9999.

@@ -1,20 +1,21 @@
 # Crew Timing Negotiator
 
-A TCP server that holds one crew depot's limits on rest, travel and shift length, and narrows its handover times with neighboring depots. A neighbor proposes windows and gaps for the handovers that it shares, or withdraws a proposal. It gets back the tightest windows and gaps that the depot can honor, or a loop of demands that can't all hold. It never hears of crews or of other neighbors.
+A TCP server that holds one crew depot's limits on rest, travel and shift length, and narrows its handover times with neighboring depots. A neighbor proposes windows and gaps for the handovers that it shares, or withdraws a proposal. It gets back the tightest windows and gaps that the depot can honor, or a loop of demands that can't all hold. It never hears of crews or of other neighbors. The operator can change the limits while the server runs, from a desk on the same port.
 
 ## Running it
 
     stet build
     export TOKENS=north:north-0123456789abcdef,east:east-0123456789abcdef
+    export DESK_TOKENS=desk:desk-0123456789abcdef
     tmp/main --depot examples/central.depot --listen 127.0.0.1:7400
 
-`TOKENS` has a name and a token for each neighbor. Make real tokens from 16 random bytes.
+`TOKENS` has a name and a token for each neighbor, and the optional `DESK_TOKENS` for each operator. A name or a token that's in both stops the start with code 2. Make real tokens from 16 random bytes.
 
 | Option | |
 |-|-|
-| `--data DIR` | Where proposals are saved. It's `data` in the current folder by default. If it's missing, the server warns and starts with no proposals, so after the first start set `DATA_THERE=1` to make that an error. |
+| `--data DIR` | Where proposals and notices are saved. It's `data` in the current folder by default. If it's missing, the server warns and starts with no proposals, so after the first start set `DATA_THERE=1` to make that an error. |
 | `--cert FILE --key FILE` | Serve over TLS. Without it, tokens travel in the clear. |
-| `--drop-misfits` | Drop the saved proposals that no longer fit the depot's file. Without it, the server names them and doesn't start. |
+| `--drop-misfits` | Drop the saved proposals that no longer fit the depot's file, and leave a notice for each. Without it, the server names them and doesn't start. |
 
 Then connect to that port with any program that sends lines. Here `>` marks what North sends.
 
@@ -49,11 +50,14 @@ Both ends are included, and `*` leaves one open. A name or an id is 1 to 64 lowe
 ## The protocol
 | Request | Reply |
 |-|-|
-| `HELLO token` | `OK 0`. It has to be the first line. |
+| `HELLO token` | What `DROPPED` gets, which is usually `OK 0`. It has to be the first line. |
 | `PROPOSE id term; term; …` | An offer, or a loop. The terms stand or fall together. If it's accepted, it replaces the caller's earlier proposal with that id. |
-| `WITHDRAW id` | An offer. |
+| `WITHDRAW id` | An offer. The id may be that of a notice. |
 | `SHOW` | An offer. |
 | `LIST` | `OK n`, and a line `id term; term; …` for each of the caller's standing proposals. |
+| `DROPPED` | `OK n`, and a line `dropped id` for each of the caller's notices, in order of id. |
+
+**A notice** says that the operator dropped a proposal. It lasts until the neighbor has a proposal with that id accepted, or withdraws that id. It takes no freedom and no quota.
 
 **An offer** is `OK n` and n terms: a window for each handover that the caller shares, and then a gap for each pair that's tighter than its two windows already make it.
 
@@ -65,14 +69,46 @@ Anything else is `ERR` and a word:
 |-|-|
 | `bad` | An argument is missing or malformed. |
 | `unshared` | A term names something other than a handover that the caller shares. |
-| `missing` | The caller has no proposal with that id. |
+| `missing` | The caller has no proposal or notice with that id, or the desk named a proposal that isn't standing. |
 | `quota` | The caller's proposals would have more than 5,000 terms. |
 | `busy` | The request wasn't run. Try again later. |
-| `down` | The change may or may not have been saved. It's safe to send it again, as it is after no reply. A repeated `WITHDRAW` may get `missing`. |
-| `denied`, `unknown`, `long` | A bad sign-in, an unknown command, or a line over 1 MiB (1 KiB before sign-in). The connection is closed. |
+| `down` | The change may or may not have been saved. It's safe to send it again, as it is after no reply. A repeated `WITHDRAW` or `RELOAD` may get `missing`. |
+| `denied`, `unknown`, `long` | A bad sign-in, a command that's unknown or is the other side's, or a line over 1 MiB (1 KiB before sign-in). The connection is closed. |
+
+## The desk
+An operator signs in with `HELLO`, which gets `OK 0`, and has only these commands.
+
+| Request | Reply |
+|-|-|
+| `STANDING` | `OK n`, and a line `neighbor id term; term; …` for each standing proposal, in order of neighbor and then id. |
+| `OFFER neighbor` | What that neighbor's `SHOW` would get, or `OK 0` if it shares nothing. |
+| `RELOAD neighbor/id …` | `OK 0`, or a refusal. It reads the depot's file afresh and, in one step, drops the proposals that it names, if any, and puts the file in force. Connections stay open. |
+| `CHECK neighbor/id …` | What `RELOAD` would get. It changes nothing. |
+
+A reload that's refused neither loads nor drops anything. It gets the first of these that applies:
+
+| Reply | Why, and the lines that follow |
+|-|-|
+| `ERR bad` | An argument is malformed. |
+| `ERR missing` | A named proposal isn't standing. |
+| `REFUSED 1` | A start would refuse the file, or couldn't read it. The line is the message, without the file's path. |
+| `UNSHARED n` | Proposals that would remain name a handover that their neighbor would no longer share. Each line is `neighbor id`. |
+| `IMPOSSIBLE n shortfall` | Those that would remain can't all hold with the new limits. The lines are one loop. Each is `line N min` or `line N max` for one end of a limit in the file, `period min` or `period max`, or `from neighbor id term`. |
+
+Here North has proposed `morning`, and the operator has since moved the end of Ana's rest, on line 10, to 09:00.
+
+    > RELOAD
+    IMPOSSIBLE 3 15
+    line 10 min
+    line 11 min
+    from north morning window t101 * 2027-03-01T09:30Z
+    > RELOAD north/morning
+    OK 0
+
+The limits in force aren't saved. **A start reads the file as it then is,** so after a reload that's refused, put the file back or settle the conflict, or a restart will be refused too.
 
 ## The depot's file
-[examples/central.depot](examples/central.depot) is a whole one. Declare an event before a term names it, and restart the server after an edit. `#` begins a comment.
+[examples/central.depot](examples/central.depot) is a whole one. Declare an event before a term names it, and reload or restart the server after an edit. `#` begins a comment.
 
 | Line | Meaning |
 |-|-|
@@ -85,14 +121,14 @@ Anything else is `ERR` and a word:
 
 Neighbors see a handover's name, so the file is refused if a handover's name and a crew member's have a word in common, whichever comes first. A *word* is a whole run of two or more letters, ended by a digit, a dash or either end of the name. So `ana-silva` rules out `t1-ana`, `t1ana` and `silva9`, but `al` doesn't rule out `central`. The file is also refused if a crew member's whole name stands between a handover's dashes or ends, as `101` does in `t-101`. The message gives two lines, the lower first: that of the earliest such handover, and the earliest `crew` line that it clashes with. **A name that's run together with other letters, as in `anasilva`, isn't caught.**
 
-With 8,000 events, and eight neighbors that each have 250 handovers and a full quota, a reply takes about a second. So does a start, or up to about 20 seconds if thousands of proposals no longer fit. An offer can have a gap for every pair of handovers, so one for 2,000 of them can have 2 million lines and take 3 seconds.
+With 8,000 events, and eight neighbors that each have 250 handovers and a full quota, a reply takes about a second. So does a start, or up to about 20 seconds if thousands of proposals no longer fit. A reload takes about as long as a start at which they all fit. An offer can have a gap for every pair of handovers, so one for 2,000 of them can have 2 million lines and take 3 seconds.
 
 ## What's proved
 These hold for the depot's limits as they were read, and for requests that run to their end. They assume that Stet's store keeps its rows as it says.
 
 **Proposals** (src/state.stet, src/histories.stet)
 - A proposal is `unshared` just if it names something that the caller doesn't share. Otherwise it's over `quota` just if the caller would have more than 5,000 terms, not counting those that it replaces. Otherwise it's accepted just if some schedule meets it, the depot's limits and every other standing proposal.
-- A refused proposal changes nothing. Proposing and withdrawing touch only the one proposal, and leave a workable schedule workable.
+- A refused proposal changes nothing. Proposing and withdrawing touch only the one proposal and the notice with its id, and leave a workable schedule workable.
 - After a new proposal is made and withdrawn, every neighbor's offer is what it was before.
 
 **Offers** (src/offers.stet)
@@ -105,29 +141,37 @@ These hold for the depot's limits as they were read, and for requests that run t
 - Each line has one end of a range, and begins where the last one ended, all the way round. Their minutes add up to the shortfall, which is over 0, and no times meet them all.
 - A `yours` line is one end of a term of the caller's proposal with that id. An `ours` line holds in every schedule that meets the depot's limits and the other neighbors' proposals.
 
+**Reloads and notices** (src/state.stet, src/objections.stet, src/histories.stet)
+- Once the file has been accepted, a reload is done just if every named proposal stands, and some schedule meets the new limits and the other proposals. Then the new limits are in force, just the named proposals are gone, and the schedule is workable. Otherwise nothing changes.
+- A proposal is judged by the limits that are in force in the change that saves it. Only a start or a reload replaces those.
+- Each drop leaves a notice in the same change. A notice ends just when its id is accepted or withdrawn, and a neighbor's list of notices has all of its own and no others.
+- The functions behind `CHECK` and `RELOAD` reach the same verdict from the same state and depot, and `CHECK` makes no change.
+- The proposals that are called unshared are just those that are, in the order that they were given. Otherwise there's a loop just if the proposals can't be honored. It's closed, and its minutes add up to the shortfall, which is over 0. Each of its demands is the period's, or was recorded for the line that's cited, or is one end of a term of the proposal that's cited. Such a term names only that neighbor's handovers.
+
 **What a neighbor learns** (src/privacy.stet, src/histories.stet)
 - The terms of an offer or a loop name only the caller's own handovers.
-- Take two depots that share the same handovers with a neighbor, and hold the same proposals from it, each in the same order. If they'd leave it the same choices of times without those proposals, then its `PROPOSE`, `WITHDRAW` or `SHOW` gets the same verdict, offer or loop from both. Their crews, limits, periods and other neighbors may all differ. This says nothing of how long a reply takes, of `busy` or `down`, or of a request that crashes.
+- Take two depots that share the same handovers with a neighbor, and hold the same proposals from it, each in the same order, and the same notices. If they'd leave it the same choices of times without those proposals, then its `PROPOSE`, `WITHDRAW` or `SHOW` gets the same verdict, offer or loop from both. Their crews, limits, periods and other neighbors may all differ. This says nothing of how long a reply takes, of `busy` or `down`, or of a request that crashes.
 
 **Startup** (src/misfits.stet, src/histories.stet, src/main.stet)
 - A depot's file is only accepted if the limits that were read can all hold.
 - In a file that's accepted, no handover has a word in common with the member on any `crew` line, and each neighbor is a name.
 - The misfits are just the proposals that don't fit with the limits and those kept before them. None of them could be kept beside the rest. Dropping them removes nothing else and leaves a workable schedule, so the next start on that file finds none.
 - That check only runs on a file that was accepted, so a refused file costs no saved proposal.
-- No neighbor is served until that check has run. It drops nothing but the misfits that it found, and only if it's told that it may.
+- Nobody is served until that check has run, and the depot that it checked has been put in force. It drops nothing but the misfits that it found, and only if it's told that it may.
 
 **Lines and callers** (src/protocol.stet, src/terms.stet, src/talk.stet)
-- An offer's or a loop's text is its header and each of its lines, in order. Each term in it reads back as the same term.
-- Each request proposes, withdraws, lists and is answered in the name that the token check gave for its connection.
+- The text of an offer, or of a neighbor's loop, is its header and each of its lines, in order. Each term in it reads back as the same term.
+- Each request proposes, withdraws, lists and is answered in the name that the token check gave for its connection. Only a connection whose token was found among the desk's gets the desk's commands, and only one whose token was found among the neighbors' gets theirs.
 
 **Checked on every call:** a search that finds a schedule has left no event waiting. A loop that it finds is closed, is made of demands that it was given, and adds up to more than it leaves, and each of its demands has a source. The claims on verdicts, loops and misfits rest on those checks. An offer is only made if the standing proposals are workable. If a check fails, the request ends with no reply, or the server doesn't start.
 
 **Only tested:**
 - That a depot's file that's cut short is refused or gives the same depot, and that nothing after `end` is ignored.
-- Reading the depot's limits and splitting its lines into words, and recording and looking up who shares what. Reading a request's line, and writing `LIST`.
+- Reading the depot's limits and splitting its lines into words, and recording and looking up who shares what. Recording which end of which line makes each demand. Reading a request's line, and writing `LIST`, `DROPPED` and the desk's own replies, which includes that they name no crew member.
 - That a crew member's name that has no word, such as `101`, is caught, that no other handover's name is refused, and which lines the message gives.
+- That a reload reads the file afresh, the order of its refusals, and that a reply's limits and proposals are from the same moment.
 - That a connection passes the saved proposals to the proved functions and sends what they return, that the store lists them in order of neighbor and id, and that the startup check gets `--drop-misfits` and carries the drop out.
 - That the searches end and never panic, and how long they take (src/speed.tests).
-- The token check, TLS, time limits, simultaneous callers, and that confirmed changes and drops survive a crash.
+- The token check and the check that the two lists are apart, TLS, time limits, simultaneous callers and reloads, and that confirmed changes, drops and notices survive a crash.
 
-src/model.tests compares the whole server with a model that tries every schedule of a tiny depot, through crashes, new limits and drops. It also compares that depot's replies, byte for byte, with those of a twin that has no crew and no other neighbor.
+src/model.tests compares the whole server with a model that tries every schedule of a tiny depot, through crashes, new limits, reloads and drops. It also compares that depot's replies, byte for byte, with those of a twin that has no crew and no other neighbor.

@@ -157,7 +157,7 @@ These hold for the depot's limits as they were read, and for requests that run t
 - In a file that's accepted, no handover has a word in common with the member on any `crew` line, and each neighbor is a name.
 - The misfits are just the proposals that don't fit with the limits and those kept before them. None of them could be kept beside the rest. Dropping them removes nothing else and leaves a workable schedule, so the next start on that file finds none.
 - That check only runs on a file that was accepted, so a refused file costs no saved proposal.
-- Nobody is served until that check has run, and the depot that it checked has been put in force. It drops nothing but the misfits that it found, and only if it's told that it may.
+- Nobody is served until that check has run. It drops nothing but the misfits that it found, and only if it's told that it may.
 
 **Lines and callers** (src/protocol.stet, src/terms.stet, src/talk.stet)
 - The text of an offer, or of a neighbor's loop, is its header and each of its lines, in order. Each term in it reads back as the same term.
@@ -170,7 +170,7 @@ These hold for the depot's limits as they were read, and for requests that run t
 - Reading the depot's limits and splitting its lines into words, and recording and looking up who shares what. Recording which end of which line makes each demand. Reading a request's line, and writing `LIST`, `DROPPED` and the desk's own replies, which includes that they name no crew member.
 - That a crew member's name that has no word, such as `101`, is caught, that no other handover's name is refused, and which lines the message gives.
 - That a reload reads the file afresh, the order of its refusals, and that a reply's limits and proposals are from the same moment.
-- That a connection passes the saved proposals to the proved functions and sends what they return, that the store lists them in order of neighbor and id, and that the startup check gets `--drop-misfits` and carries the drop out.
+- That a connection passes the saved proposals to the proved functions and sends what they return, that the store lists them in order of neighbor and id, and that a start gets `--drop-misfits`, carries the drop out and puts its limits in force.
 - That the searches end and never panic, and how long they take (src/speed.tests).
 - The token check and the check that the two lists are apart, TLS, time limits, simultaneous callers and reloads, and that confirmed changes, drops and notices survive a crash.
 

@@ -1,7 +1,8 @@
 # Notes
 
 ## Open questions about the spec
-None.
+- **May a reason name a crew member, or something else that its neighbor doesn't share?** The ticket keeps a reason as typed, but rule 5 and SPEC.md forbid a reply such as `dropped morning Ana is sick`. Here the rule wins, and that reason gets `ERR bad`. The check goes by spelling, so it also refuses `running late` to North while East has a proposal `late`.
+- **What if a later file makes a saved reason name such a thing?** The ticket has a reason last as long as its notice. Here rule 5 wins again: the file is loaded, and the notice stays but loses its reason for good. A neighbor that had read the reason may guess why it went. The alternative is to refuse the file, which would let one uncleared notice block the operator.
 
 ## Rules that must always hold
 1. **The schedule is always possible.** A proposal is accepted exactly when some schedule meets it, the depot's limits and every other standing proposal.
@@ -15,6 +16,7 @@ None.
 9. **No limit in the depot's file is ignored.** Wherever a good file is cut, the server either refuses it or holds every one of its limits.
 10. **A reload happens whole or not at all.** Each request is judged and answered wholly under the old limits or wholly under the new, so the schedule stays possible even when a proposal races a reload. `CHECK`, and a reload that's refused, change nothing.
 11. **Every drop leaves a notice, for its neighbor alone, and no crash separates them.** The notice lasts until that neighbor has a proposal with that id accepted, or withdraws that id. It takes no freedom and no quota.
+12. **A notice never shows any reason but the one that was given with its own drop, and no crash separates a drop from its reason.** The reason lasts as long as the notice, unless new limits would make it break rule 5.
 
 ## Other rules
 - The operator writes the depot's limits, in a file that's read at startup and at each `CHECK` or `RELOAD`. No caller can read them, and no neighbor can change them.
@@ -32,7 +34,9 @@ None.
 - A misfit stops the start, and is named, unless the operator has it dropped.
 - Taking a neighbor's token away leaves its proposals standing. To drop them, name them in a `RELOAD`, or stop sharing its handovers. Tokens are only read at startup.
 - A neighbor, or a name at the desk, has one request in progress at a time, over all of its connections. Reloads also take turns, so an older reading of the file never replaces a newer one. A request that waits 10 seconds for a turn gets `ERR busy`.
-- A notice isn't pushed to a connection that's open. It doesn't say who dropped the proposal, or why.
+- A notice isn't pushed to a connection that's open. It doesn't say who dropped the proposal, and says why only if the desk gave a reason.
+- A tab in a reason separates words, as a space does. A reason that isn't UTF-8 gets `ERR bad`, though such bytes anywhere else in a line get `ERR unknown`.
+- A reason is checked against other neighbors' proposal ids, and the names in `TOKENS`, only when it's given. So no neighbor can take away another's reason by its choice of an id.
 - A neighbor in one of the desk's arguments has to be a name, or the request gets `ERR bad`. It needn't have a token.
 - In the desk's loop, a demand that the depot and a proposal both make is shown as the depot's. Of several lines that make it, the last is shown, and of several proposals, the first.
 - A `CHECK` reserves nothing, so a proposal or an edit that comes after it can still get the `RELOAD` refused.

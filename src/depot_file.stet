@@ -1,7 +1,7 @@
 // Reads the file in which the operator writes the depot's limits. README.md has its format.
 import ./depot { Depot, Handovers, LineEnd }
 import ./minutes
-import ./names { Name }
+import ./names { Name, Unlisted }
 import ./network { Demand, Event, Network, Period }
 import ./terms
 
@@ -163,7 +163,13 @@ fn Draft.finish(self, period: Period) -> Depot {
     fail Mistake { lines, problem: :impossible }
   }
 
-  Depot { limits, handovers: @handovers, lines: @demand_lines }
+  Depot {
+    limits,
+    handovers: @handovers,
+    lines: @demand_lines,
+    crew_words: Unlisted(Set.of(@crew_lines.keys())),
+    event_names: Unlisted(Set.of(@events.filter_map((name, _) => Name.of(name)))),
+  }
 }
 
 // Returns the earliest crew line whose member has a word in common with the handover, or has a
@@ -173,11 +179,6 @@ fn Draft.crew_line_named_by(self, handover: Str) -> Int? {
     every word, _ in @crew_lines { not names.has_word(handover, word) }
   }
 
-  var pieces = names.words(handover)
-  parts = handover.split('-').list()
-  for first in 0..parts.size {
-    for last in first..parts.size { pieces.push(parts[first..last + 1].join("-")) }
-  }
-
+  pieces = names.words(handover) + names.spans(handover)
   pieces.filter_map(piece => @crew_lines.get(piece)).min()
 }

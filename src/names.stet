@@ -64,3 +64,26 @@ test words {
   "t1bo2x-y"  => ["bo"]
   "101"       => []
 }
+
+// Returns each stretch of the name that stands between its dashes or ends.
+pub fn spans(name: Str) -> List<Text> {
+  var found = List<Text>()
+  parts = name.split('-').list()
+  for first in 0..parts.size {
+    for last in first..parts.size { found.push(parts[first..last + 1].join("-")) }
+  }
+
+  found
+}
+
+test spans {
+  "t1-a-b" => ["t1", "t1-a", "t1-a-b", "a", "a-b", "b"]
+  "t1"     => ["t1"]
+}
+
+// Names that can be looked up but not listed, so that they can't find their way into a reply.
+pub type Unlisted { names: Set<Text> }
+
+pub fn Unlisted.new(take names: Set<Text>) -> Unlisted { Unlisted { names } }
+
+pub fn Unlisted.has(self, name: Str) -> Bool { @names.has(name) }

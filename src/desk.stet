@@ -11,31 +11,40 @@ fn respond_to_desk(file: cli.File, tokens: Tokens, line: [u8]) -> Text {
   match protocol.parse_for_desk(line) {
     :standing => protocol.standing(database.state().standing())
     :offer(neighbor) => show(neighbor)
-    :check(named) => check(file, named) catch BadFile(bad) { protocol.bad_file(bad.message) }
+    :check(named, reason) => check(file, tokens, named, reason) catch BadFile(bad) {
+      protocol.bad_file(bad.message)
+    }
 
     // Otherwise a slow reload could put an older reading of the file in force after a newer one.
-    :reload(named) => in_turn(reloading, () => {
-      reload(file, tokens, named) catch BadFile(bad) { protocol.bad_file(bad.message) }
+    :reload(named, reason) => in_turn(reloading, () => {
+      reload(file, tokens, named, reason) catch BadFile(bad) { protocol.bad_file(bad.message) }
     })
   }
 }
 
-fn check(file: cli.File, named: Set<ProposalKey>) -> Text {
+fn check(file: cli.File, tokens: Tokens, named: Set<ProposalKey>, reason: Reason?) -> Text {
   claim never uses saved_state.Database.change
 
-  left = database.state().left_without(named) else fail Rejection.missing
-  reply_to_trial(read_afresh(file), left)
+  current = database.state()
+  left = current.left_without(named) else fail Rejection.missing
+  depot = read_afresh(file)
+  if current.is_indiscreet(depot, named, reason, tokens.neighbors.names()) { fail Rejection.bad }
+  reply_to_trial(depot, left)
 }
 
-fn reload(file: cli.File, tokens: Tokens, named: Set<ProposalKey>) -> Text {
-  claim before State.reload(_, loaded, dropped) { identical(dropped, named) and loaded.is_sound() }
+fn reload(file: cli.File, tokens: Tokens, named: Set<ProposalKey>, reason: Reason?) -> Text {
+  claim before State.reload(_, loaded, dropped, given, _) {
+    identical(dropped, named) and given == reason and loaded.is_sound()
+  }
 
   // This comes before any fault in the file. The change looks again, since reading takes a while.
   if not database.state().has_all(named) { fail Rejection.missing }
 
   depot = read_afresh(file)
-  match change(state => state.reload(depot, named)) {
+  callers = tokens.neighbors.names()
+  match change(state => state.reload(depot, named, reason, callers)) {
     :missing => fail Rejection.missing
+    :indiscreet => fail Rejection.bad
     :unworkable(left) => reply_to_trial(depot, left)
     :done => {
       Log.line("reloaded the depot's file, and dropped {named.size} of the proposals")

@@ -9,7 +9,7 @@ pub fn dropping_misfits_mends_the_schedule(edit state: State, depot: Depot) -> P
 
   before = state.standing()
   misfits = negotiation.misfits(depot, before)
-  state.drop(misfits)
+  state.drop(misfits, none)
   after = state.standing()
   spec rest = negotiation.without(before, misfits)
   prove every proposal in after { rest.has(proposal) }
@@ -147,14 +147,17 @@ pub fn a_check_foretells_the_reload(
   edit state: State,
   depot: Frozen<Depot>,
   named: Set<ProposalKey>,
+  reason: Reason?,
+  callers: [Text],
 ) -> Bool {
   claim result
 
   checked = state.left_without(named)
-  match (checked, state.reload(depot, named)) {
-    (none, :missing) => true
-    (some(left), :done) => negotiation.objection(depot, left) is none
-    (some(left), :unworkable(judged)) =>
+  is_indiscreet = state.is_indiscreet(depot, named, reason, callers)
+  match (checked, is_indiscreet, state.reload(depot, named, reason, callers)) {
+    (none, _, :missing) | (some(_), true, :indiscreet) => true
+    (some(left), false, :done) => negotiation.objection(depot, left) is none
+    (some(left), false, :unworkable(judged)) =>
       judged == left and negotiation.objection(depot, left) is not none
     else => false
   }

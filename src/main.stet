@@ -107,9 +107,9 @@ fn check_saved_proposals(depot: Depot, may_drop: Bool) {
 }
 
 fn drop_misfits(misfits: [Proposal]) {
-  claim before State.drop(_, dropped) { dropped == misfits }
+  claim before State.drop(_, dropped, reason) { dropped == misfits and reason is none }
 
-  database.change(rules.no_caller(), (state, _) => state.drop(misfits))
+  database.change(rules.no_caller(), (state, _) => state.drop(misfits, none))
   Log.line("dropped {misfits.size} of the saved proposals")
 }
 

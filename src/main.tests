@@ -766,6 +766,146 @@ test "notices are in order of id, and aren't proposals that the desk can name" {
   })
 }
 
+// ## Reasons
+
+const signal_failure = "OK 1\ndropped morning Signal failure at the border"
+const back_flooded = "dropped back Flooding; track 2/3 is shut"
+
+fn north_proposes(request: Str) { expect send("north", request).starts_with("OK") }
+
+fn give_a_reason_and_then_none() {
+  expect try_reload("north/morning BECAUSE Signal failure at the border") == "OK 0"
+  expect send("north", "DROPPED") == signal_failure and send("east", "DROPPED") == "OK 0"
+
+  scenarios.kill()
+  start([])
+  sign_in_again(north_notices: signal_failure)
+  expect send("north", dated("PROPOSE morning window t101 05:00 05:30"))
+    .starts_with("IMPOSSIBLE 2 75\n")
+  expect try_reload("") == "OK 0"
+  expect send("north", "DROPPED") == signal_failure
+  north_proposes(morning)
+  expect send("north", "DROPPED") == "OK 0"
+  expect try_reload("north/morning") == "OK 0"
+  expect send("north", "DROPPED") == morning_dropped
+}
+
+const late_flooded = "OK 1\ndropped late Flooding; track 2/3 is shut"
+
+fn give_two_neighbors_one_reason() {
+  north_proposes(dated("PROPOSE back window t202 13:00 14:00"))
+  expect try_reload("north/back east/late BECAUSE Flooding;   track 2/3 is shut  ") == "OK 0"
+  expect send("north", "DROPPED") == "OK 2\n{back_flooded}\ndropped morning"
+  expect send("east", "DROPPED") == late_flooded
+}
+
+fn have_reasons_refused() {
+  north_proposes(morning)
+  for rest in [
+    "BECAUSE snow",
+    "north/morning BECAUSE",
+    "north/morning because snow",
+    "north/morning BECAUSE dégel",
+    "north/nope BECAUSE",
+  ] {
+    expect try_reload(rest) == "ERR bad"
+  }
+
+  expect try_reload("north/morning BECAUSE {"x".repeat(201)}") == "ERR bad"
+  expect send("desk", "CHECK north/morning BECAUSE {"x".repeat(200)}") == "OK 0"
+  expect try_reload("north/nope BECAUSE snow") == "ERR missing"
+  edit_depot(first_lines(23))
+  expect try_reload("north/morning BECAUSE snow")
+    == "REFUSED 1\n`end` is missing, so the file may have been cut short"
+  expect send("north", "LIST") == morning_listed
+  expect send("north", "DROPPED") == "OK 1\n{back_flooded}"
+}
+
+fn drop_a_misfit_and_give_a_new_reason() {
+  send_sigterm()
+  edit_depot(with_rest_until("09:00"))
+  start("{plain_start} --drop-misfits".words().map(word => Text(word)))
+  sign_in_again("OK 2\n{back_flooded}\ndropped morning", late_flooded)
+  expect send("north", "WITHDRAW back") == send("north", "SHOW")
+  expect send("north", "DROPPED") == morning_dropped
+
+  north_proposes(dated("PROPOSE back window t202 15:00 16:00"))
+  expect try_reload("north/back BECAUSE Held BECAUSE of t202") == "OK 0"
+  expect send("north", "DROPPED") == "OK 2\ndropped back Held BECAUSE of t202\ndropped morning"
+}
+
+test "the desk says why it drops proposals through a day, and each notice has its own reason" {
+  with_desk(() => {
+    give_a_reason_and_then_none()
+    give_two_neighbors_one_reason()
+    have_reasons_refused()
+    drop_a_misfit_and_give_a_new_reason()
+  })
+}
+
+test "a reason is measured once its words have single spaces between them" {
+  with_desk(() => {
+    word = "~".repeat(198)
+    expect try_reload("north/morning\tBECAUSE  ! \t {word} \r") == "OK 0"
+    expect send("north", "DROPPED") == "{morning_dropped} ! {word}"
+  })
+}
+
+test "a reason that isn't printable, or isn't even text, is bad, and the connection stays open" {
+  with_desk(() => {
+    for command in ["CHECK", "RELOAD"] {
+      for byte in [u8(0), 0x0b, 0x1f, 0x7f, 0xe9] {
+        request = concat(["{command} north/morning BECAUSE d", [byte], "gel\n"])
+        expect write_bytes("desk", request, 1s).bytes() == "ERR bad\n"
+      }
+    }
+
+    expect try_reload("north/morning BECAUSE: snow") == "ERR bad"
+    expect send("desk", "STANDING") == both_standing
+    reply = write_bytes("desk", concat(["RELOAD north ", [0xe9], " BECAUSE snow\n"]), 1s)
+    expect reply.bytes() == "ERR unknown\n" and reply.is_closed()
+  })
+}
+
+test "a reason that names what one of its neighbors doesn't share is refused" {
+  with_desk(() => {
+    start(["{tokens},west:west-0123456789abcdef"])
+    sign_in_again()
+    for reason in ["Ana is sick", "bo.on moved", "for East", "for West", "see t303", "see late"] {
+      expect try_reload("north/morning BECAUSE {reason}") == "ERR bad"
+    }
+
+    for reason in ["t101 is held", "t303 is held", "morning is out", "late is out"] {
+      expect try_reload("north/morning east/late BECAUSE {reason}") == "ERR bad"
+    }
+
+    expect send("east", "PROPOSE morning window t303 * *").starts_with("OK")
+    expect try_reload("north/morning BECAUSE North's t101 is held all morning") == "OK 0"
+  })
+}
+
+test "a reason can't name what its own reload adds or takes away" {
+  with_desk(() => {
+    edit_depot(central_with("event fuel").replace("ana", "cy"))
+    for reason in ["Ana is sick", "Cy takes over", "no fuel"] {
+      expect try_reload("north/morning BECAUSE {reason}") == "ERR bad"
+    }
+
+    expect try_reload("north/morning BECAUSE Change of crew") == "OK 0"
+  })
+}
+
+test "what a reason names is checked once the file is accepted, and before the proposals are" {
+  with_desk(() => {
+    expect try_reload("north/nope BECAUSE Ana") == "ERR missing"
+    edit_depot(first_lines(23))
+    expect try_reload("east/late BECAUSE Ana").starts_with("REFUSED 1\n")
+    edit_depot(with_rest_until("09:00"))
+    expect try_reload("east/late BECAUSE Ana") == "ERR bad"
+    expect try_reload("east/late BECAUSE snow").starts_with("IMPOSSIBLE 3 15\n")
+  })
+}
+
 // ## Reloads that race or fail
 
 // Sends a request that has to wait, and leaves it waiting.

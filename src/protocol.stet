@@ -1,6 +1,7 @@
 // Reads a request's line, and writes a reply's.
 import ./names { Name }
 import ./negotiation { Conflict, Objection, Proposal, ProposalKey, Source, Step }
+import ./reasons { Reason }
 import ./terms { Term }
 
 pub type Request = propose(id: Name, terms: List<Term>) | withdraw(id: Name) | show | list | dropped
@@ -8,15 +9,15 @@ pub type Request = propose(id: Name, terms: List<Term>) | withdraw(id: Name) | s
 pub type DeskRequest =
   | standing
   | offer(neighbor: Name)
-  | check(Set<ProposalKey>)
-  | reload(Set<ProposalKey>)
+  | check(Set<ProposalKey>, Reason?)
+  | reload(Set<ProposalKey>, Reason?)
 
 // Why a request was rejected. The caller gets "ERR" and the case's name, and never its own words.
 pub type Rejection =
   | denied    // The first line isn't HELLO and a valid token.
   | busy      // The server has no room for the caller right now.
   | unknown   // There's no such command, or it's for the other kind of caller.
-  | bad       // An argument is missing or malformed.
+  | bad       // An argument is missing or malformed, or a reason can't be used.
   | unshared  // A term names something other than a handover that's shared with the caller.
   | missing   // There's no such proposal, and no such notice to withdraw.
   | quota     // The caller's proposals would have too many terms.
@@ -43,21 +44,38 @@ pub fn parse(line: [u8]) -> Request {
 }
 
 pub fn parse_for_desk(line: [u8]) -> DeskRequest {
-  words = words_of(line)
-  match words {
+  // These are bytes, since a reason that isn't text is only a bad argument.
+  words = line.words().list()
+  if words is ["CHECK" | "RELOAD", ..] {
+    (named, reason) = parse_drops(words[1..])
+    return if words[0] == "CHECK" { :check(named, reason) } else { :reload(named, reason) }
+  }
+
+  match words_of(line) {
     ["STANDING"] => :standing
     ["OFFER", neighbor] => :offer(parse_name(neighbor))
-    ["CHECK", ..] => :check(Set.of(words[1..].map(word => parse_key(word))))
-    ["RELOAD", ..] => :reload(Set.of(words[1..].map(word => parse_key(word))))
     ["STANDING" | "OFFER", ..] => fail Rejection.bad
     else => fail Rejection.unknown
   }
 }
 
-fn words_of(line: [u8]) -> List<Str> {
-  text = line.utf8() else fail Rejection.unknown
-  text.words().list()
+fn parse_drops(words: [[u8]]) -> (Set<ProposalKey>, Reason?) {
+  because = words.find_where(word => word == "BECAUSE")
+  keys = words[..because else words.size].map(word => as_text(word))
+  named = Set.of(keys.map(word => parse_key(word)))
+  at = because else return (named, none)
+  if named.is_empty() { fail Rejection.bad }
+  (named, parse_reason(words[at + 1..]))
 }
+
+fn parse_reason(words: [[u8]]) -> Reason {
+  Reason.of(words.map(word => word.utf8() else fail Rejection.bad).join(" "))
+    else fail Rejection.bad
+}
+
+fn as_text(bytes: [u8]) -> Str { bytes.utf8() else fail Rejection.unknown }
+
+fn words_of(line: [u8]) -> List<Str> { as_text(line).words().list() }
 
 fn parse_name(word: Str) -> Name { Name.of(word) else fail Rejection.bad }
 
@@ -145,4 +163,8 @@ fn id_and_terms(proposal: Proposal) -> Text {
   "{proposal.id} {proposal.terms.map(term => term.format()).join("; ")}"
 }
 
-pub fn notices(ids: [Name]) -> Text { ok(ids.map(id => "dropped {id}")) }
+pub fn notices(dropped: [(Name, Reason?)]) -> Text {
+  ok(dropped.map(((id, reason)) => {
+    if reason is some(given) { "dropped {id} {given}" } else { "dropped {id}" }
+  }))
+}

@@ -26,6 +26,7 @@ pub fn unshared_names(reason: Reason, neighbor: Str, depot: Depot, next: Depot) 
       run => not (run == neighbor or depot.shares(neighbor, run) or next.shares(neighbor, run))
     )
     .flat_map(run => names.spans(run))
+    .filter(name => name != neighbor)
 }
 
 // Whether the reason names a crew member of the depot, or one of its events or neighbors that this

@@ -30,7 +30,9 @@ test "a reason can't name a private event, another neighbor or its handover" {
 }
 
 test "a reason can name the neighbor and its handovers, whatever is in their names" {
-  expect not is_kept_from_north(each("Sorry, North", "T101 is held", "t2-east is held"))
+  expect not is_kept_from_north(
+    each("Sorry, North", "north-bound", "T101 is held", "t2-east is held")
+  )
 }
 
 test "a reason can have part of a name, or a longer word that has a name in it" {

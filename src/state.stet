@@ -7,13 +7,14 @@ import server/store
 import ./depot { Depot }
 import ./names { Name }
 import ./negotiation { Proposal, ProposalKey }
+import ./reasons { Reason }
 import ./terms { Term }
 
 // The most terms that one neighbor's standing proposals may have between them.
 pub const max_terms = 5_000
 
-// It says only that the proposal with its key was dropped.
-data Notice {}
+// It says that the proposal with its key was dropped, and why if the desk said.
+data Notice { reason: Reason? }
 
 const only_row = 0
 
@@ -63,11 +64,13 @@ pub fn State.proposals_of(self, neighbor: Str) -> List<Proposal> {
   @standing().filter(proposal => proposal.neighbor == neighbor)
 }
 
-// Returns the ids of the neighbor's notices, in order.
-pub fn State.notices_of(self, neighbor: Str) -> List<Name> {
-  claim every id: Name { result.has(id) == @notices.has((neighbor, id)) }
+// Returns the id and the reason of each of the neighbor's notices, in order of id.
+pub fn State.notices_of(self, neighbor: Str) -> List<(Name, Reason?)> {
+  claim every line: (Name, Reason?) {
+    result.has(line) == (@notices.get((neighbor, line.0)) == Notice { reason: line.1 })
+  }
 
-  @notices.all().under(neighbor).keys().map(key => key.1)
+  @notices.all().under(neighbor).to_list().map(((key, notice)) => (key.1, notice.reason))
 }
 
 // How many terms the neighbor would have if this proposal stood. The one that it replaces doesn't
@@ -176,7 +179,7 @@ pub fn State.withdraw(edit self, neighbor: Str, id: Name) -> List<Proposal>? {
   @standing()
 }
 
-pub fn State.drop(edit self, proposals: [Proposal]) {
+pub fn State.drop(edit self, proposals: [Proposal], reason: Reason?) {
   claim every key: (Text, Name) {
     @proposals.get(key)
       == if any dropped in proposals { key == (dropped.neighbor, dropped.id) } {
@@ -195,7 +198,7 @@ pub fn State.drop(edit self, proposals: [Proposal]) {
 
   for proposal in proposals {
     @proposals.remove((proposal.neighbor, proposal.id))
-    @notices.put((proposal.neighbor, proposal.id), Notice {})
+    @notices.put((proposal.neighbor, proposal.id), Notice { reason })
   }
 }
 
@@ -220,11 +223,40 @@ pub fn State.left_without(self, named: Set<ProposalKey>) -> List<Proposal>? {
   @standing().filter(proposal => not named.has((proposal.neighbor, proposal.id)))
 }
 
-// `unworkable` holds the proposals that would have been left.
-pub type Reload = done | missing | unworkable(List<Proposal>)
+// Whether the reason would tell a named proposal's neighbor of something that it doesn't share,
+// either now or once `next` is in force. `callers` are the neighbors that have tokens.
+pub fn State.is_indiscreet(
+  self,
+  next: Depot,
+  named: Set<ProposalKey>,
+  reason: Reason?,
+  callers: [Text],
+) -> Bool {
+  given = reason else return false
+  depot = @depot()
+  Set.of(named.map(key => key.0)).any(neighbor => {
+    mentioned = Set.of(reasons.unshared_names(given, neighbor, depot, next))
+    reasons.gives_away(given, neighbor, depot, next)
+      or reasons.gives_away(given, neighbor, next, next)
+      or callers.any(caller => mentioned.has(caller.lower_ascii()))
+      or @proposals.all()
+        .keys()
+        .any(((_, id)) => mentioned.has(id) and not @proposals.has((neighbor, id)))
+  })
+}
 
-// Drops the named proposals and puts the depot in force, unless it can't honor the rest.
-pub fn State.reload(edit self, depot: Frozen<Depot>, named: Set<ProposalKey>) -> Reload {
+// `unworkable` holds the proposals that would have been left.
+pub type Reload = done | missing | indiscreet | unworkable(List<Proposal>)
+
+// Drops the named proposals and puts the depot in force, unless it can't honor the rest or the
+// reason can't be given.
+pub fn State.reload(
+  edit self,
+  depot: Frozen<Depot>,
+  named: Set<ProposalKey>,
+  reason: Reason?,
+  callers: [Text],
+) -> Reload {
   // It happens whole or not at all.
   claim result is :done or identical(self, old self)
   claim if result is :done {
@@ -241,8 +273,12 @@ pub fn State.reload(edit self, depot: Frozen<Depot>, named: Set<ProposalKey>) ->
   }
 
   claim (result is :missing) == any key in named { not (old @proposals).has(key) }
+  claim (result is :indiscreet)
+    == (result is not :missing and (old self).is_indiscreet(depot, named, reason, callers))
+  claim if reason is none { result is not :indiscreet }
 
   left = @left_without(named) else return :missing
+  if @is_indiscreet(depot, named, reason, callers) { return :indiscreet }
   if not negotiation.is_workable(depot, left) { return :unworkable(left) }
 
   dropped = @standing().filter(proposal => named.has((proposal.neighbor, proposal.id)))
@@ -254,7 +290,7 @@ pub fn State.reload(edit self, depot: Frozen<Depot>, named: Set<ProposalKey>) ->
     }
   }
 
-  @drop(dropped)
+  @drop(dropped, reason)
   @put_in_force(depot)
   proof negotiation.fewer_can_be_honored(depot, left, @standing())
   :done

@@ -16,6 +16,7 @@ import ./depot { Depot }
 import ./depot_file
 import ./negotiation { Proposal, ProposalKey }
 import ./protocol { Rejection }
+import ./reasons { Reason }
 import ./state { database, State }
 
 const max_hello_size = 1_024

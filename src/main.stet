@@ -113,7 +113,7 @@ fn drop_misfits(misfits: [Proposal]) {
   Log.line("dropped {misfits.size} of the saved proposals")
 }
 
-// This saves nothing, so a lack of room mustn't stop the start.
+// This adds nothing to what's saved, so a lack of room mustn't stop the start.
 fn put_in_force(depot: Frozen<Depot>) {
   database.change(rules.no_caller(), (state, tx) => {
     tx.allow_when_full()

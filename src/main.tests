@@ -906,6 +906,58 @@ test "what a reason names is checked once the file is accepted, and before the p
   })
 }
 
+test "a notice loses its reason for good if later limits keep what it names from its neighbor" {
+  with_desk(() => {
+    expect try_reload("north/morning BECAUSE Cy takes t202") == "OK 0"
+    expect try_reload("east/late BECAUSE t303 is held") == "OK 0"
+    later = each(central_with("crew cy on"), central.replace("t202 north", "t202 east"))
+    is_reloaded = each(true, false)
+    for file in [later, Text(central)] {
+      edit_depot(file)
+      if is_reloaded {
+        expect try_reload("") == "OK 0"
+        expect send("north", "DROPPED") == morning_dropped
+      }
+
+      power_loss()
+      start([])
+      sign_in_again(morning_dropped, "{late_dropped} t303 is held")
+    }
+  })
+}
+
+test "a check, or a reload or start that's refused, takes no reason away" {
+  with_desk(() => {
+    expect try_reload("east/late BECAUSE Cy is new") == "OK 0"
+    edit_depot(central_with("crew cy on\nwindow t101 2027-03-01T10:00Z *"))
+    expect send("desk", "CHECK north/morning") == "OK 0"
+    expect try_reload("").starts_with("IMPOSSIBLE")
+    send_sigterm()
+    expect run_command(plain_start).exit_code == 2
+
+    // A start that takes no reason away has nothing to save.
+    edit_depot(central)
+    set_disk_fault(:full)
+    start([])
+    sign_in_again(east_notices: "{late_dropped} Cy is new")
+  })
+}
+
+test "a start that can't take a reason away serves nobody" {
+  with_desk(() => {
+    expect try_reload("east/late BECAUSE Cy is new") == "OK 0"
+    send_sigterm()
+    edit_depot(central_with("crew cy on"))
+    set_disk_fault(:full)
+    result = run_command(plain_start)
+    expect result.exit_code == 1 and result.stdout == ""
+
+    set_disk_fault(:ok)
+    start([])
+    sign_in_again(east_notices: late_dropped)
+  })
+}
+
 // ## Reloads that race or fail
 
 // Sends a request that has to wait, and leaves it waiting.

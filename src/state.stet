@@ -40,7 +40,18 @@ pub fn State.depot(self) -> Frozen<Depot> {
   @in_force.get(only_row) else panic("a start puts the depot's limits in force")
 }
 
-pub fn State.put_in_force(edit self, depot: Frozen<Depot>) { @in_force.put(only_row, depot) }
+// A notice loses its reason if that names something that this depot keeps from its neighbor.
+pub fn State.put_in_force(edit self, depot: Frozen<Depot>) {
+  @in_force.put(only_row, depot)
+
+  // Thousands of a neighbor's notices may have the same reason, which is only checked once.
+  given = @notices.all().to_list().filter_map(((key, notice)) => (key, try notice.reason))
+  var indiscreet = Set.of(given.map(((key, reason)) => (key.0, reason)))
+  indiscreet.retain(((neighbor, reason)) => reasons.gives_away(reason, neighbor, depot, depot))
+  for (key, reason) in given {
+    if indiscreet.has((key.0, reason)) { @notices.put(key, Notice { reason: none }) }
+  }
+}
 
 pub spec fn State.stands(self, proposal: Proposal) -> Bool {
   @proposals.get((proposal.neighbor, proposal.id)) is some(terms) and terms == proposal.terms

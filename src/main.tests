@@ -1102,6 +1102,39 @@ test "whatever fails, a reload drops all or none, each with its notice, and a co
   })
 }
 
+test "whatever fails, no drop is parted from its reason" {
+  with_desk(() => {
+    reply = simulate(() => send("desk", "RELOAD north/morning east/late BECAUSE snow"))
+    power_loss()
+    start([])
+
+    sign_in("night", "night")
+    standing = send("night", "STANDING")
+    if standing == "OK 0" {
+      sign_in_again("{morning_dropped} snow", "{late_dropped} snow")
+    } else {
+      expect standing == both_standing and reply != "OK 0"
+      sign_in_again()
+    }
+  })
+}
+
+test "when two desks drop a proposal at once, its notice has the reason of the one that did" {
+  with_desk(() => {
+    sign_in("night", "night")
+    (desk, night) = simulate(
+      only: [],
+      () => tasks.all(
+        () => send("desk", "RELOAD east/late BECAUSE snow"),
+        () => send("night", "RELOAD east/late BECAUSE fog"),
+      ),
+    )
+    expect [desk, night].sorted() == ["ERR missing", "OK 0"]
+    reason = if desk == "OK 0" { "snow" } else { "fog" }
+    expect send("east", "DROPPED") == "{late_dropped} {reason}"
+  })
+}
+
 // ## Connections
 
 test "a neighbor signs in, and has no proposals at first" {

@@ -24,16 +24,24 @@ type Limits = List<Limit> where 1 <= it.size <= 2
 
 type Keys = List<(Neighbor, Id)> where it.size <= 2
 
+table Reason | words: Str        | fit_for: List<Neighbor> {
+  snow       | "Snow"            | [:north, :east]
+  about_b    | "b is held"       | [:north, :east]
+  about_a    | "a is held"       | [:north]
+  about_east | "Sorry, East"     | [:east]
+  about_ana  | "Ana is off sick" | []
+}
+
 type Action =
   | propose(Neighbor, Id, Limits)
   | withdraw(Neighbor, Id)
   | crash
   | new_limits([Limit; 5])
-  | reload([Limit; 5], Keys)
+  | reload([Limit; 5], Keys, Reason?)
 
 type Actions = List<Action> where it.size <= 16
 type Standing = Map<(Neighbor, Id), List<Limit>>
-type Notices = Set<(Neighbor, Id)>
+type Notices = Map<(Neighbor, Id), Reason?>
 
 // ## The model
 
@@ -108,7 +116,10 @@ fn expected_list(neighbor: Neighbor, standing: Standing) -> Text {
 }
 
 fn expected_notices(neighbor: Neighbor, notices: Notices) -> Text {
-  lines = Id.all.filter(id => notices.has((neighbor, id))).map(id => "\ndropped {id.name}")
+  lines = Id.all.filter(id => notices.has((neighbor, id))).map(id => {
+    "\ndropped {id.name}{notices[(neighbor, id)].map(reason => " {reason.words}") else ""}"
+  })
+
   "OK {lines.size}{lines.join("")}"
 }
 
@@ -315,7 +326,7 @@ fn restart_with(own: [Limit], edit standing: Standing, edit notices: Notices) {
 
     start(arguments + ["--drop-misfits"])
     kill()
-    notices.extend(standing.keys().filter(key => not kept.has(key)))
+    for key in standing.keys().filter(key => not kept.has(key)) { notices[key] = none }
     standing = kept
   }
 
@@ -323,7 +334,13 @@ fn restart_with(own: [Limit], edit standing: Standing, edit notices: Notices) {
 }
 
 // Returns whether the limits were put in force.
-fn reload_with(own: [Limit], drawn: Keys, edit standing: Standing, edit notices: Notices) -> Bool {
+fn reload_with(
+  own: [Limit],
+  drawn: Keys,
+  reason: Reason?,
+  edit standing: Standing,
+  edit notices: Notices,
+) -> Bool {
   write_file("depot", depot_text(own))
   if drawn.any(key => not standing.has(key)) {
     expect ask_desk("RELOAD {written_keys(drawn)}") == "ERR missing"
@@ -332,8 +349,15 @@ fn reload_with(own: [Limit], drawn: Keys, edit standing: Standing, edit notices:
   named = drawn.filter(key => standing.has(key))
   var left = copy standing
   left.retain((key, _) => not named.has(key))
-  reply = ask_desk("CHECK {written_keys(named)}")
-  expect ask_desk("RELOAD {written_keys(named)}") == reply
+  drops = written_keys(named) + (reason.map(given => " BECAUSE {given.words}") else "")
+  reply = ask_desk("CHECK {drops}")
+  expect ask_desk("RELOAD {drops}") == reply
+  if reason is some(given)
+      and (named.is_empty() or named.any(key => not given.fit_for.has(key.0))) {
+    expect reply == "ERR bad"
+    return false
+  }
+
   if schedules(all_limits(own, left)).is_empty() {
     expect_desk_loop(reply, own, left)
     return false
@@ -341,7 +365,7 @@ fn reload_with(own: [Limit], drawn: Keys, edit standing: Standing, edit notices:
 
   expect reply == "OK 0"
   standing = left
-  notices.extend(named)
+  for key in named { notices[key] = reason }
   true
 }
 
@@ -366,7 +390,7 @@ fn play(action: Action, edit own: List<Limit>, edit standing: Standing, edit not
     }
     :withdraw(neighbor, id) => {
       reply = ask(neighbor, "WITHDRAW {id.name}")
-      had_notice = notices.swap_remove((neighbor, id))
+      had_notice = notices.swap_remove((neighbor, id)) is not none
       if standing.swap_remove((neighbor, id)) is none and not had_notice {
         expect reply == "ERR missing"
       } else {
@@ -381,9 +405,9 @@ fn play(action: Action, edit own: List<Limit>, edit standing: Standing, edit not
       own = workable_part(drawn)
       restart_with(own, edit standing, edit notices)
     }
-    :reload(drawn, keys) => {
+    :reload(drawn, keys, reason) => {
       limits = workable_part(drawn)
-      if reload_with(limits, keys, edit standing, edit notices) { own = limits }
+      if reload_with(limits, keys, reason, edit standing, edit notices) { own = limits }
       write_file("depot", depot_text(own))
     }
   }
@@ -405,7 +429,7 @@ test "the server agrees with a model that tries every schedule" (
   var own = workable_part(drawn)
   depot = depot_text(own)
   scenarios.run(main.main, settings: settings, files: [("depot", depot)], () => {
-    var standing: Standing = Map(), notices: Notices = Set()
+    var standing: Standing = Map(), notices: Notices = Map()
     for action in actions {
       play(action, edit own, edit standing, edit notices)
       expect_agreement(own, standing, notices)
@@ -417,18 +441,18 @@ test "the server agrees with a model that tries every schedule" (
 // handover to a minute.
 test "a reload over pinned handovers agrees with the model" (
   times: [Time; 4],
-  reloads: [([Limit; 5], Keys); 4],
+  reloads: [([Limit; 5], Keys, Reason?); 4],
 ) with scenarios {
   set_time_limit(120s)
   scenarios.run(main.main, settings: settings, files: [("depot", depot_text([]))], () => {
-    var own = List<Limit>(), standing: Standing = Map(), notices: Notices = Set()
+    var own = List<Limit>(), standing: Standing = Map(), notices: Notices = Map()
     for i, time in times {
       pin: Limits = [:window(Event.all[i], time, time)]
       play(:propose(Neighbor.all[i / 2], Id.all[i % 2], pin), edit own, edit standing, edit notices)
     }
 
-    for (drawn, keys) in reloads {
-      play(:reload(drawn, keys), edit own, edit standing, edit notices)
+    for (drawn, keys, reason) in reloads {
+      play(:reload(drawn, keys, reason), edit own, edit standing, edit notices)
       expect_agreement(own, standing, notices)
     }
   })

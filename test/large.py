@@ -13,6 +13,7 @@ NEIGHBORS = [f"n{i}" for i in range(8)]
 HANDOVERS_EACH = 250
 MAX_TERMS = 5_000
 MAX_LINE = 1 << 20
+MAX_REASON = 200
 MINUTES = 14 * 24 * 60
 PORT = int(os.environ["PORT"])
 
@@ -129,7 +130,7 @@ def write_depot(text):
 
 
 def reload(before, narrowed):
-    """Leaves the depot as it was, and n7's proposal dropped."""
+    """Leaves the depot as it was, and n6's and n7's proposals dropped."""
     standing = timed("desk", "STANDING")
     assert [line.split()[:2] for line in standing[1:]] == [[n, "bulk"] for n in NEIGHBORS]
     assert timed("desk", "OFFER n0") == narrowed
@@ -157,6 +158,14 @@ def reload(before, narrowed):
     write_depot(depot)
     assert timed("desk", "RELOAD" + " n7/bulk" * (MAX_LINE // 8 - 1)) == ["OK 0"]
     dropped["n7"] = ["bulk"]
+
+    # No reason has more stretches between its dashes to look up than this one.
+    reason = "-" * MAX_REASON
+    for command in ["CHECK", "RELOAD"]:
+        request = f"{command} n6/bulk BECAUSE"
+        assert timed("desk", (request + " x" * MAX_LINE)[:MAX_LINE]) == ["ERR bad"]
+        assert timed("desk", request + reason.rjust(MAX_LINE - len(request))) == ["OK 0"]
+    dropped["n6"] = [f"bulk {reason}"]
 
 
 depot = depot_file()

@@ -69,6 +69,17 @@ pub fn parse(text: Str) -> Depot {
     }
   }
 
+  // The depot knows each word of each of those members' names.
+  claim if succeeds {
+    every line in text.lines() {
+      if words_on(line) is ["crew", member, ..] {
+        every word: Text {
+          if names.has_word(member, word) { result.crew_words.has(word) }
+        }
+      }
+    }
+  }
+
   var period: Period? = none, draft = Draft {}, has_ended = false
   for index, line in text.lines() {
     invariant every earlier in text.lines()[..index] {
@@ -147,6 +158,10 @@ fn Draft.finish(self, period: Period) -> Depot {
     every name, _ in @handover_lines {
       every word, _ in @crew_lines { not names.has_word(name, word) }
     }
+  }
+
+  claim if succeeds {
+    every word, _ in @crew_lines { result.crew_words.has(word) }
   }
 
   for name, line in @handover_lines {

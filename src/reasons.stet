@@ -12,8 +12,16 @@ fn runs_in(reason: Str) -> List<Text> {
   reason.lower_ascii().split_in(outside_a_name).map(run => Text(run))
 }
 
+pub spec fn has_no_crew_word(reason: Reason, depot: Depot) -> Bool {
+  every word: Text {
+    if names.has_word(reason.lower_ascii(), word) { not depot.crew_words.has(word) }
+  }
+}
+
 // The rule is the one for a handover's name, but capitals count as lower case.
 fn names_crew(reason: Reason, depot: Depot) -> Bool {
+  claim result or has_no_crew_word(reason, depot)
+
   pieces = names.words(reason.lower_ascii()) + runs_in(reason).flat_map(run => names.spans(run))
   pieces.any(piece => depot.crew_words.has(piece))
 }
@@ -32,6 +40,8 @@ pub fn unshared_names(reason: Reason, neighbor: Str, depot: Depot, next: Depot) 
 // Whether the reason names a crew member of the depot, or one of its events or neighbors that this
 // neighbor doesn't share. `next` is the depot that's about to replace it, or else the same one.
 pub fn gives_away(reason: Reason, neighbor: Str, depot: Depot, next: Depot) -> Bool {
+  claim result or has_no_crew_word(reason, depot)
+
   names_crew(reason, depot)
     or unshared_names(reason, neighbor, depot, next)
       .any(name => depot.event_names.has(name) or depot.handovers.has(name))

@@ -40,16 +40,52 @@ pub fn State.depot(self) -> Frozen<Depot> {
   @in_force.get(only_row) else panic("a start puts the depot's limits in force")
 }
 
+spec fn State.notice_under(self, depot: Depot, key: ProposalKey) -> Notice? {
+  notice = try @notices.get(key)
+  if notice.reason is some(reason) and reasons.gives_away(reason, key.0, depot, depot) {
+    return Notice { reason: none }
+  }
+
+  notice
+}
+
 // A notice loses its reason if that names something that this depot keeps from its neighbor.
 pub fn State.put_in_force(edit self, depot: Frozen<Depot>) {
+  claim identical(@depot(), depot) and identical(@proposals, old @proposals)
+  claim every key: ProposalKey { @notices.get(key) == (old self).notice_under(depot, key) }
+
+  // Whatever was saved, no neighbor is left with a word of a crew member's name to read.
+  claim every key: ProposalKey {
+    if @notices.get(key)?.reason is some(reason) { reasons.has_no_crew_word(reason, depot) }
+  }
+
   @in_force.put(only_row, depot)
 
   // Thousands of a neighbor's notices may have the same reason, which is only checked once.
-  given = @notices.all().to_list().filter_map(((key, notice)) => (key, try notice.reason))
-  var indiscreet = Set.of(given.map(((key, reason)) => (key.0, reason)))
-  indiscreet.retain(((neighbor, reason)) => reasons.gives_away(reason, neighbor, depot, depot))
-  for (key, reason) in given {
-    if indiscreet.has((key.0, reason)) { @notices.put(key, Notice { reason: none }) }
+  saved = @notices.all().to_list()
+  var indiscreet = Set.of(saved.map(((key, notice)) => (key.0, notice.reason)))
+  indiscreet.retain(((neighbor, reason)) => {
+    reason is some(given) and reasons.gives_away(given, neighbor, depot, depot)
+  })
+
+  losing = saved.filter(((key, notice)) => indiscreet.has((key.0, notice.reason)))
+  prove every key: ProposalKey {
+    (any row in losing { row.0 == key }) == (@notice_under(depot, key) != @notices.get(key))
+  } by {
+    if @notices.get(key) is some(notice) { prove saved.has((key, notice)) }
+  }
+
+  for at, (lost, _) in losing {
+    invariant every key: ProposalKey {
+      @notices.get(key)
+        == if any row in losing[..at] { row.0 == key } {
+          Notice { reason: none }
+        } else {
+          (old @notices).get(key)
+        }
+    }
+
+    @notices.put(lost, Notice { reason: none })
   }
 }
 
@@ -143,6 +179,11 @@ pub fn State.propose(edit self, proposal: Proposal) -> Verdict {
         and not (result is :accepted(_) and key == (proposal.neighbor, proposal.id)))
   }
 
+  // A notice that's left keeps its reason.
+  claim every key: (Text, Name) {
+    if @notices.has(key) { @notices.get(key) == (old @notices).get(key) }
+  }
+
   claim identical(@in_force, old @in_force)
 
   depot = @depot()
@@ -182,6 +223,10 @@ pub fn State.withdraw(edit self, neighbor: Str, id: Name) -> List<Proposal>? {
     @notices.has(key) == ((old @notices).has(key) and (key.0 != neighbor or key.1 != id))
   }
 
+  claim every key: (Text, Name) {
+    if @notices.has(key) { @notices.get(key) == (old @notices).get(key) }
+  }
+
   claim identical(@in_force, old @in_force)
 
   if not @proposals.has((neighbor, id)) and not @notices.has((neighbor, id)) { return none }
@@ -200,11 +245,14 @@ pub fn State.drop(edit self, proposals: [Proposal], reason: Reason?) {
       }
   }
 
-  // Each leaves a notice, and no other notice comes or goes.
+  // Each leaves a notice with this reason, and no other notice comes, goes or changes.
   claim every key: (Text, Name) {
-    @notices.has(key)
-      == ((old @notices).has(key)
-        or any dropped in proposals { key == (dropped.neighbor, dropped.id) })
+    @notices.get(key)
+      == if any dropped in proposals { key == (dropped.neighbor, dropped.id) } {
+        Notice { reason }
+      } else {
+        (old @notices).get(key)
+      }
   }
 
   for proposal in proposals {
@@ -243,6 +291,13 @@ pub fn State.is_indiscreet(
   reason: Reason?,
   callers: [Text],
 ) -> Bool {
+  claim if not result and reason is some(given) {
+    every key in named {
+      not reasons.gives_away(given, key.0, @depot(), next)
+        and not reasons.gives_away(given, key.0, next, next)
+    }
+  }
+
   given = reason else return false
   depot = @depot()
   Set.of(named.map(key => key.0)).any(neighbor => {
@@ -274,6 +329,21 @@ pub fn State.reload(
     identical(@depot(), depot) and every key: ProposalKey {
       @proposals.get(key) == (if named.has(key) { none } else { (old @proposals).get(key) })
         and @notices.has(key) == (named.has(key) or (old @notices).has(key))
+    }
+  }
+
+  // The reason goes with each of these drops, and with no other.
+  claim if result is :done {
+    every key: ProposalKey {
+      @notices.get(key)
+        == if named.has(key) { Notice { reason } } else { (old self).notice_under(depot, key) }
+    }
+  }
+
+  // No new notice has a word of a crew member's name, even of one that this reload takes away.
+  claim every key in named {
+    if result is :done and @notices.get(key)?.reason is some(given) {
+      reasons.has_no_crew_word(given, (old self).depot()) and reasons.has_no_crew_word(given, depot)
     }
   }
 

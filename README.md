@@ -55,9 +55,9 @@ Both ends are included, and `*` leaves one open. A name or an id is 1 to 64 lowe
 | `WITHDRAW id` | An offer. The id may be that of a notice. |
 | `SHOW` | An offer. |
 | `LIST` | `OK n`, and a line `id term; term; …` for each of the caller's standing proposals. |
-| `DROPPED` | `OK n`, and a line `dropped id` for each of the caller's notices, in order of id. |
+| `DROPPED` | `OK n`, and a line `dropped id` or `dropped id reason` for each of the caller's notices, in order of id. |
 
-**A notice** says that the operator dropped a proposal. It lasts until the neighbor has a proposal with that id accepted, or withdraws that id. It takes no freedom and no quota.
+**A notice** says that the operator dropped a proposal, and why if the desk gave a reason. It lasts until the neighbor has a proposal with that id accepted, or withdraws that id. It takes no freedom and no quota.
 
 **An offer** is `OK n` and n terms: a window for each handover that the caller shares, and then a gap for each pair that's tighter than its two windows already make it.
 
@@ -67,7 +67,7 @@ Anything else is `ERR` and a word:
 
 | Word | Meaning |
 |-|-|
-| `bad` | An argument is missing or malformed. |
+| `bad` | An argument is missing or malformed, or a reason can't be used. |
 | `unshared` | A term names something other than a handover that the caller shares. |
 | `missing` | The caller has no proposal or notice with that id, or the desk named a proposal that isn't standing. |
 | `quota` | The caller's proposals would have more than 5,000 terms. |
@@ -89,9 +89,10 @@ A reload that's refused neither loads nor drops anything. It gets the first of t
 
 | Reply | Why, and the lines that follow |
 |-|-|
-| `ERR bad` | An argument is malformed. |
+| `ERR bad` | An argument or the reason is malformed, or there's a reason but no proposal is named. |
 | `ERR missing` | A named proposal isn't standing. |
 | `REFUSED 1` | A start would refuse the file, or couldn't read it. The line is the message, without the file's path. |
+| `ERR bad` | The reason names something that a neighbor may not hear of (see below). |
 | `UNSHARED n` | Proposals that would remain name a handover that their neighbor would no longer share. Each line is `neighbor id`. |
 | `IMPOSSIBLE n shortfall` | Those that would remain can't all hold with the new limits. The lines are one loop. Each is `line N min` or `line N max` for one end of a limit in the file, `period min` or `period max`, or `from neighbor id term`. |
 
@@ -106,6 +107,23 @@ Here North has proposed `morning`, and the operator has since moved the end of A
     OK 0
 
 The limits in force aren't saved. **A start reads the file as it then is,** so after a reload that's refused, put the file back or settle the conflict, or a restart will be refused too.
+
+### Reasons
+`RELOAD` and `CHECK` may end with `BECAUSE` and a reason, which goes in the notice of each proposal that this reload drops.
+
+    > RELOAD north/morning BECAUSE Signal failure at the border
+    OK 0
+
+North then reads `dropped morning Signal failure at the border`. The reason is the words after the first `BECAUSE`, with one space between them, and has to come to 1 to 200 printable ASCII characters.
+
+**A reason can't name a crew member, or anything else that one of its readers doesn't share.** It's checked against the limits in force and against the new file, with capitals counted as lower case. It's refused if it has:
+- a word of a crew member's name, or the whole name, as for a handover's name below
+- the name on an `event` line, or that of a handover that the reader doesn't share
+- another neighbor's name, or the id of another's standing proposal, unless the reader has one with that id too
+
+A whole name counts if there's no letter or digit on either side of it. So North can be told `t202 is held`, but not `Ana is sick`, `t303 is held` or `strong east wind`. **The check goes by spelling,** so it doesn't catch `anasilva`, a description, or a name that's in neither file.
+
+If a later reload or start puts limits in force that keep something in a saved reason from its reader, such as a new crew member or a handover that's now only another neighbor's, the notice becomes a plain `dropped id` for good. A start has to save that, so it then fails if the disk is full.
 
 ## The depot's file
 [examples/central.depot](examples/central.depot) is a whole one. Declare an event before a term names it, and reload or restart the server after an edit. `#` begins a comment.
@@ -142,9 +160,11 @@ These hold for the depot's limits as they were read, and for requests that run t
 - A `yours` line is one end of a term of the caller's proposal with that id. An `ours` line holds in every schedule that meets the depot's limits and the other neighbors' proposals.
 
 **Reloads and notices** (src/state.stet, src/objections.stet, src/histories.stet)
-- Once the file has been accepted, a reload is done just if every named proposal stands, and some schedule meets the new limits and the other proposals. Then the new limits are in force, just the named proposals are gone, and the schedule is workable. Otherwise nothing changes.
+- Once the file has been accepted, a reload is done just if every named proposal stands, its reason (if any) passes the check on what it names, and some schedule meets the new limits and the other proposals. Then the new limits are in force, just the named proposals are gone, and the schedule is workable. Otherwise nothing changes.
 - A proposal is judged by the limits that are in force in the change that saves it. Only a start or a reload replaces those.
 - Each drop leaves a notice in the same change. A notice ends just when its id is accepted or withdrawn, and a neighbor's list of notices has all of its own and no others.
+- A reload's reason goes in the notice of each of its drops, in that same change, and in no other. A drop with no reason, as at a start, leaves a notice with none. A notice never gets another reason, and loses its own just if limits are put in force under which it fails the check. A neighbor's list has each notice's own reason.
+- Once a start or a reload has put limits in force, no saved reason has a word of the name of any of their crew members. A reload's own reason has none from the limits that it replaced either.
 - The functions behind `CHECK` and `RELOAD` reach the same verdict from the same state and depot, and `CHECK` makes no change.
 - The proposals that are called unshared are just those that are, in the order that they were given. Otherwise there's a loop just if the proposals can't be honored. It's closed, and its minutes add up to the shortfall, which is over 0. Each of its demands is the period's, or was recorded for the line that's cited, or is one end of a term of the proposal that's cited. Such a term names only that neighbor's handovers.
 
@@ -167,11 +187,12 @@ These hold for the depot's limits as they were read, and for requests that run t
 
 **Only tested:**
 - That a depot's file that's cut short is refused or gives the same depot, and that nothing after `end` is ignored.
-- Reading the depot's limits and splitting its lines into words, and recording and looking up who shares what. Recording which end of which line makes each demand. Reading a request's line, and writing `LIST`, `DROPPED` and the desk's own replies, which includes that they name no crew member.
+- Reading the depot's limits and splitting its lines into words, and recording and looking up who shares what. Recording which end of which line makes each demand. Reading a request's line and its reason, and writing `LIST`, `DROPPED` and the desk's own replies, which includes that they name no crew member.
+- That the check on a reason catches events, handovers, neighbors and proposals, and lets other reasons through.
 - That a crew member's name that has no word, such as `101`, is caught, that no other handover's name is refused, and which lines the message gives.
 - That a reload reads the file afresh, the order of its refusals, and that a reply's limits and proposals are from the same moment.
 - That a connection passes the saved proposals to the proved functions and sends what they return, that the store lists them in order of neighbor and id, and that a start gets `--drop-misfits`, carries the drop out and puts its limits in force.
 - That the searches end and never panic, and how long they take (src/speed.tests).
-- The token check and the check that the two lists are apart, TLS, time limits, simultaneous callers and reloads, and that confirmed changes, drops and notices survive a crash.
+- The token check and the check that the two lists are apart, TLS, time limits, simultaneous callers and reloads, and that confirmed changes, drops, notices and reasons survive a crash.
 
 src/model.tests compares the whole server with a model that tries every schedule of a tiny depot, through crashes, new limits, reloads and drops. It also compares that depot's replies, byte for byte, with those of a twin that has no crew and no other neighbor.

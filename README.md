@@ -121,7 +121,7 @@ North then reads `dropped morning Signal failure at the border`. The reason is t
 - the name on an `event` line, or that of a handover that the reader doesn't share
 - another neighbor's name, or the id of another's standing proposal, unless the reader has one with that id too
 
-A whole name counts if there's no letter or digit on either side of it. So North can be told `t202 is held`, but not `Ana is sick`, `t303 is held` or `strong east wind`. **The check goes by spelling,** so it doesn't catch `anasilva`, a description, or a name that's in neither file.
+A whole name counts if there's no letter or digit on either side of it. So North can be told `t202 is held`, but not `Ana is sick`, `t303 is held` or `strong east wind`. **The check goes by spelling,** so it doesn't catch `anasilva`, a description, or a name that's in neither file. Nor does it catch a crew member's event without the member's name, such as `break-start`.
 
 If a later reload or start puts limits in force that keep something in a saved reason from its reader, such as a new crew member or a handover that's now only another neighbor's, the notice becomes a plain `dropped id` for good. A start has to save that, so it then fails if the disk is full.
 
@@ -160,13 +160,15 @@ These hold for the depot's limits as they were read, and for requests that run t
 - A `yours` line is one end of a term of the caller's proposal with that id. An `ours` line holds in every schedule that meets the depot's limits and the other neighbors' proposals.
 
 **Reloads and notices** (src/state.stet, src/objections.stet, src/histories.stet)
-- Once the file has been accepted, a reload is done just if every named proposal stands, its reason (if any) passes the check on what it names, and some schedule meets the new limits and the other proposals. Then the new limits are in force, just the named proposals are gone, and the schedule is workable. Otherwise nothing changes.
+- Once the file has been accepted, a reload is done just if every named proposal stands, its reason (if any) passes the spelling check, and some schedule meets the new limits and the other proposals. Then the new limits are in force, just the named proposals are gone, and the schedule is workable. Otherwise nothing changes.
 - A proposal is judged by the limits that are in force in the change that saves it. Only a start or a reload replaces those.
 - Each drop leaves a notice in the same change. A notice ends just when its id is accepted or withdrawn, and a neighbor's list of notices has all of its own and no others.
-- A reload's reason goes in the notice of each of its drops, in that same change, and in no other. A drop with no reason, as at a start, leaves a notice with none. A notice never gets another reason, and loses its own just if limits are put in force under which it fails the check. A neighbor's list has each notice's own reason.
+- A reload's reason goes in the notice of each of its drops, in that same change, and in no other. A drop with no reason, as at a start, leaves a notice with none. A neighbor's list has each notice's own reason.
+- A notice never gets another reason. It loses its own just if that fails the spelling check against the file of a later start or reload.
 - Once a start or a reload has put limits in force, no saved reason has a word of the name of any of their crew members. A reload's own reason has none from the limits that it replaced either.
-- The functions behind `CHECK` and `RELOAD` reach the same verdict from the same state and depot, and `CHECK` makes no change.
-- The proposals that are called unshared are just those that are, in the order that they were given. Otherwise there's a loop just if the proposals can't be honored. It's closed, and its minutes add up to the shortfall, which is over 0. Each of its demands is the period's, or was recorded for the line that's cited, or is one end of a term of the proposal that's cited. Such a term names only that neighbor's handovers.
+- `CHECK` changes nothing. The steps that it's meant to take reach `RELOAD`'s verdict, from the same proposals and file. That it takes those steps is only tested.
+- `UNSHARED` lists just the remaining proposals that name a handover that their neighbor would no longer share. If there are none, the desk gets a loop just if the remaining proposals can't be honored.
+- The desk's loop is closed, and its minutes add up to the shortfall, which is over 0. Each of its demands is the period's, or was recorded for the line that's cited, or is one end of a term of the proposal that's cited. Such a term names only that neighbor's handovers.
 
 **What a neighbor learns** (src/privacy.stet, src/histories.stet)
 - The terms of an offer or a loop name only the caller's own handovers.
@@ -176,8 +178,8 @@ These hold for the depot's limits as they were read, and for requests that run t
 - A depot's file is only accepted if the limits that were read can all hold.
 - In a file that's accepted, no handover has a word in common with the member on any `crew` line, and each neighbor is a name.
 - The misfits are just the proposals that don't fit with the limits and those kept before them. None of them could be kept beside the rest. Dropping them removes nothing else and leaves a workable schedule, so the next start on that file finds none.
-- That check only runs on a file that was accepted, so a refused file costs no saved proposal.
-- Nobody is served until that check has run. It drops nothing but the misfits that it found, and only if it's told that it may.
+- Misfits are only looked for once the file has been accepted, so a refused file costs no saved proposal.
+- Nobody is served until misfits have been looked for. A start drops nothing but the misfits that it found, and only if it's told that it may.
 
 **Lines and callers** (src/protocol.stet, src/terms.stet, src/talk.stet)
 - The text of an offer, or of a neighbor's loop, is its header and each of its lines, in order. Each term in it reads back as the same term.
@@ -186,9 +188,9 @@ These hold for the depot's limits as they were read, and for requests that run t
 **Checked on every call:** a search that finds a schedule has left no event waiting. A loop that it finds is closed, is made of demands that it was given, and adds up to more than it leaves, and each of its demands has a source. The claims on verdicts, loops and misfits rest on those checks. An offer is only made if the standing proposals are workable. If a check fails, the request ends with no reply, or the server doesn't start.
 
 **Only tested:**
-- That a depot's file that's cut short is refused or gives the same depot, and that nothing after `end` is ignored.
+- That a good depot's file is accepted, that one that's cut short is refused or gives the same depot, and that nothing after `end` is ignored.
 - Reading the depot's limits and splitting its lines into words, and recording and looking up who shares what. Recording which end of which line makes each demand. Reading a request's line and its reason, and writing `LIST`, `DROPPED` and the desk's own replies, which includes that they name no crew member.
-- That the check on a reason catches events, handovers, neighbors and proposals, and lets other reasons through.
+- That the spelling check on a reason catches events, handovers, neighbors and proposals, and lets other reasons through. **So it isn't proved that a harmless reason is accepted or kept,** and one that has its reader's own handover next to a dash isn't (see REVIEWS.md).
 - That a crew member's name that has no word, such as `101`, is caught, that no other handover's name is refused, and which lines the message gives.
 - That a reload reads the file afresh, the order of its refusals, and that a reply's limits and proposals are from the same moment.
 - That a connection passes the saved proposals to the proved functions and sends what they return, that the store lists them in order of neighbor and id, and that a start gets `--drop-misfits`, carries the drop out and puts its limits in force.

@@ -733,6 +733,32 @@ test "a file that a start would refuse, or couldn't read, is refused without a n
   })
 }
 
+test "a limit behind a carriage return gets the file refused, and costs no saved proposal" {
+  with_desk(() => {
+    hidden = "# note\rgap t101 t202 300 *"
+    (file, line) = each((central_with(hidden), 24), ("{central}{hidden}\n", 25))
+    message = "line {line}: only white space can follow a carriage return on its line"
+    edit_depot(file)
+    expect try_reload("north/morning") == "REFUSED 1\n{message}"
+    expect refusal_of(file).contains(message)
+
+    edit_depot(central)
+    start([])
+    sign_in_again()
+    expect send("north", "LIST") == morning_listed
+  })
+}
+
+test "a file whose lines end in CR LF has all of its limits" {
+  with_desk(() => {
+    expect send("east", "WITHDRAW late").starts_with("OK")
+    edit_depot(central_with("# note\ngap t101 t202 300 *").replace("\n", "\r\n"))
+    expect try_reload("") == "OK 0"
+    expect send("north", "SHOW").ends_with("gap t101 t202 300 390")
+    expect send("north", "PROPOSE quick gap t101 t202 270 280").starts_with("IMPOSSIBLE 2 20\n")
+  })
+}
+
 test "a reload can renumber the events, and change the period and who shares what" {
   with_desk(() => {
     edit_depot(dated("""

@@ -52,10 +52,24 @@ spec fn Draft.has_words_of(self, member: [u8]) -> Bool {
   }
 }
 
+// Some editors break a line at a carriage return, and would show what follows as a line of its own.
+spec fn looks_like_one_line(line: [u8]) -> Bool {
+  every at, byte in line {
+    if byte == '\r' {
+      every later in line[at..] { later.is_space() }
+    }
+  }
+}
+
 pub fn parse(text: Str) -> Depot {
   claim if succeeds { result.is_sound() }
   claim if succeeds {
     every neighbor, _ in result.handovers { Name.of(neighbor) is not none }
+  }
+
+  // Nothing is hidden behind a carriage return, even in a comment or after `end`.
+  claim if succeeds {
+    every line in text.lines() { looks_like_one_line(line) }
   }
 
   // No handover has a word in common with the member on any of the file's crew lines.

@@ -136,6 +136,36 @@ test "wherever a limit is added, the file is refused or holds it" {
   expect depot.limits.demands.has(Demand { from: north["t101"], to: north["t202"], min: 300 })
 }
 
+// ## Carriage returns
+
+// What might be typed or pasted into a file.
+table Scrap       | text: Str {
+  line_feed       | "\n"
+  carriage_return | "\r"
+  space           | " "
+  tab             | "\t"
+  comment         | "# note"
+  limit           | "gap t101 t202 300 *"
+}
+
+type Scraps = List<Scrap> where it.size <= 8
+
+test "a file that loads gives the depot that an editor shows, which breaks a line at any CR" (
+  scraps: Scraps,
+  place: u8,
+) {
+  var lines = central.lines().map(line => Text(line))
+  lines.insert(Int(place) % (lines.size + 1), scraps.map(scrap => scrap.text).join(""))
+  text = lines.join("\n")
+  depot = parse(text) catch _ { return }
+  expect depot.limits == parse(text.replace("\r", "\n")).limits
+}
+
+test "a carriage return that has only white space after it changes nothing" {
+  ending = each("\r", "\r\r", "\r \t", " \r\u{c}\r")
+  expect parse(central.replace("\n", "{ending}\n") + ending) == parse(central)
+}
+
 // ## Crew members' names
 
 // With so few pieces, drawn names often have a part in common.

@@ -13,7 +13,7 @@
 6. **A proposal goes only if its neighbor withdraws or replaces it, the desk names it, or `--drop-misfits` drops it.** Once a proposal, a withdrawal or a reload's drop is confirmed, a crash doesn't undo it.
 7. **A neighbor learns only the freedom that it's left.** Two depots that share the same handovers with it, and leave it the same choices of times before its own proposals are counted, give it the same replies, if it has the same proposals and notices at both. That includes which loop a refusal has.
 8. **A restart breaks no promise unasked.** At a start, only `--drop-misfits` drops a proposal, it drops none that could be kept beside the rest, and what's left is workable. A file that's refused costs no saved proposal, even with that option.
-9. **No limit in the depot's file is ignored.** Wherever a good file is cut, the server either refuses it or holds every one of its limits.
+9. **No limit in the depot's file is ignored.** Wherever a good file is cut, the server either refuses it or holds every one of its limits. A file that loads has no limit hidden behind a carriage return.
 10. **A reload happens whole or not at all.** Each request is judged and answered wholly under the old limits or wholly under the new, so the schedule stays possible even when a proposal races a reload. `CHECK`, and a reload that's refused, change nothing.
 11. **Every drop leaves a notice, for its neighbor alone, and no crash separates them.** The notice lasts until that neighbor has a proposal with that id accepted, or withdraws that id. It takes no freedom and no quota.
 12. **A notice never shows any reason but the one that was given with its own drop, and no crash separates a drop from its reason.** The reason lasts as long as the notice, unless new limits would make it break rule 5.
@@ -30,6 +30,7 @@
 - A private event, another neighbor's handover and a name that doesn't exist all get the same `ERR unshared`.
 - The depot's file is refused if its limits can't all hold, with the lines that conflict.
 - A file with no `end` is refused for that, with no line number, even if it's empty. Only a line that's wrong by itself is reported first.
+- White space in the depot's file is a space, a tab, a form feed or a carriage return. A line that has anything else after a carriage return is refused for that, whatever else is wrong with it.
 - At startup, saved proposals are tried in order of neighbor and then id. One is a misfit, as a whole, if it names a handover that's no longer shared, or conflicts with the limits and those kept before it.
 - A misfit stops the start, and is named, unless the operator has it dropped.
 - Taking a neighbor's token away leaves its proposals standing. To drop them, name them in a `RELOAD`, or stop sharing its handovers. Tokens are only read at startup.

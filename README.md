@@ -126,7 +126,7 @@ A whole name counts if there's no letter or digit on either side of it. So North
 If a later reload or start puts limits in force that keep something in a saved reason from its reader, such as a new crew member or a handover that's now only another neighbor's, the notice becomes a plain `dropped id` for good. A start has to save that, so it then fails if the disk is full.
 
 ## The depot's file
-[examples/central.depot](examples/central.depot) is a whole one. Declare an event before a term names it, and reload or restart the server after an edit. `#` begins a comment.
+[examples/central.depot](examples/central.depot) is a whole one. Declare an event before a term names it, and reload or restart the server after an edit. `#` begins a comment. A line ends with LF or CR LF. Some editors also break a line at a lone carriage return, so the file is refused if one has anything but white space after it on its line, even in a comment or after `end`.
 
 | Line | Meaning |
 |-|-|
@@ -177,6 +177,7 @@ These hold for the depot's limits as they were read, and for requests that run t
 **Startup** (src/misfits.stet, src/histories.stet, src/main.stet)
 - A depot's file is only accepted if the limits that were read can all hold.
 - In a file that's accepted, no handover has a word in common with the member on any `crew` line, and each neighbor is a name.
+- In a file that's accepted, a carriage return has only white space after it on its line.
 - The misfits are just the proposals that don't fit with the limits and those kept before them. None of them could be kept beside the rest. Dropping them removes nothing else and leaves a workable schedule, so the next start on that file finds none.
 - Misfits are only looked for once the file has been accepted, so a refused file costs no saved proposal.
 - Nobody is served until misfits have been looked for. A start drops nothing but the misfits that it found, and only if it's told that it may.

@@ -15,6 +15,7 @@ pub table Problem | message: Literal {
   impossible      | "these limits can't all hold within the period"
   no_end          | "`end` is missing, so the file may have been cut short"
   after_end       | "only comments and blank lines can follow `end`"
+  hidden_text     | "only white space can follow a carriage return on its line"
 }
 
 pub data Mistake { lines: List<Int>, problem: Problem }
@@ -100,6 +101,7 @@ pub fn parse(text: Str) -> Depot {
       if words_on(earlier) is ["crew", member, ..] { draft.has_words_of(member) }
     }
 
+    if hides_text(line) { fail Mistake { lines: [index + 1], problem: :hidden_text } }
     words = words_on(line)
     if words.is_empty() { continue }
     {
@@ -119,6 +121,12 @@ pub fn parse(text: Str) -> Depot {
 
   if not has_ended { fail Mistake { lines: [], problem: :no_end } }
   draft.finish(period else panic("the period comes before `end`"))
+}
+
+fn hides_text(line: [u8]) -> Bool {
+  claim result != looks_like_one_line(line)
+
+  line[line.find_or_end('\r')..].any(byte => not byte.is_space())
 }
 
 fn words_on(line: Str) -> List<Str> { line.cut('#').0.words().list() }

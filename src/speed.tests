@@ -185,3 +185,17 @@ fn handover_of(tried: Proposal) -> Int {
   [:window(name, _) | :gap(name, _, _)] = tried.terms else panic("it has one term")
   name[1..].to_int() else panic("not a handover")
 }
+
+// Returns a line for each of the junction's crews, given its number.
+fn for_each_crew(line: fn(Int) -> Text) -> Text {
+  List.filled_by(8 * handovers_each - 1, i => line(i + 1)).join("\n")
+}
+
+test "misfits are found quickly when one event is tied to every crew" {
+  set_time_limit(30s)
+  june = "2027-06-01T00:00Z"
+  ties = for_each_crew(n => "gap d{n}.off close 0 43200")
+  depot = junction("n7", "event close\n{ties}\nwindow t1999 * {june}")
+  saved = saved_proposals(1_000, n => "window t{n} {june} *")[..1_000]
+  expect negotiation.misfits(depot, saved) == saved
+}

@@ -3,6 +3,7 @@
 import random
 import ./depot { Depot }
 import ./depot_file
+import ./minutes
 import ./names { Name }
 import ./negotiation { Proposal }
 import ./network { Demand, Event, Network, Period, epoch }
@@ -198,4 +199,62 @@ test "misfits are found quickly when one event is tied to every crew" {
   depot = junction("n7", "event close\n{ties}\nwindow t1999 * {june}")
   saved = saved_proposals(1_000, n => "window t{n} {june} *")[..1_000]
   expect negotiation.misfits(depot, saved) == saved
+}
+
+// More limits, which give a delay many ways to spread. The chain already keeps to all of them.
+type Ties = one_hub | many_hubs | shortcuts
+
+fn Ties.lines(self) -> Text {
+  var rng = random.new(1)
+  hubs = List.filled_by(40, i => "hub{i}").join(" ")
+  "event {hubs}\n" + for_each_crew(n => match self {
+    :one_hub => "gap d{n}.off hub0 0 43200"
+    :many_hubs => "gap d{n}.on hub{n % 40} -43200 {rng.below(1_000)}"
+    :shortcuts => {
+      (back, slack) = (1 + rng.below(n), rng.below(100))
+      "gap t{n - back} t{n} {10 * back - slack} {20 * back + slack}"
+    }
+  })
+}
+
+// The minutes of the year between which the depot keeps the chain.
+const first_from = 60_000
+const last_by = 250_000
+
+// What a neighbor asks for. A misfit misses narrowly, so a search has to go far to show it.
+table Ask   | fits: Bool {
+  too_late  | false
+  too_early | false
+  too_long  | false
+  too_short | false
+  later     | true
+  longer    | true
+}
+
+// Each step is about another of the neighbor's handovers, and asks for more than the one before.
+fn Ask.term(self, neighbor: Int, step: Int) -> Text {
+  (n, last) = (step * 37 % (handovers_each - 1) * 8 + neighbor, 8 * (handovers_each - 1) + neighbor)
+  match self {
+    :too_late => "window t{n} {time_in_2027(last_by - 10 * (1_999 - n) + 1 + step)} *"
+    :too_early => "window t{n} * {time_in_2027(first_from + 10 * n - 1 - step)}"
+    :too_long => "gap t{n} t{last} {20 * (last - n) + 1 + step} *"
+    :too_short => "gap t{n} t{last} * {10 * (last - n) - 1 - step}"
+    :later => "window t{n} {time_in_2027(100_000 + 20 * n + step)} *"
+    :longer => "gap t{n} t{last} {min(10 * (last - n) + step, 20 * (last - n))} *"
+  }
+}
+
+fn time_in_2027(minute: Int) -> Text {
+  minutes.format_time((minutes.parse_time("2027-01-01T00:00Z") else panic("not a time")) + minute)
+}
+
+test "misfits are found quickly, however the events are tied and whatever was proposed" {
+  set_time_limit(30s)
+  (ties, ask) = (each(Ties.all), each(Ask.all))
+  bounds = "window t0 {time_in_2027(first_from)} *\nwindow t1999 * {time_in_2027(last_by)}"
+  depot = junction("n7", "{ties.lines()}\n{bounds}")
+  asked = List.filled_by(800, i => proposal("n{i / 100}", "p{i}", ask.term(i / 100, i)))
+  stranded = proposal("n8", "p", "window t0 * *")
+  expect negotiation.misfits(depot, asked + [stranded])
+    == asked.filter(_ => not ask.fits) + [stranded]
 }

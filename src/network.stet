@@ -97,7 +97,7 @@ pub fn Network.solve(self) -> Outcome {
 
   outgoing = @demands_by_source()
   var times = List.filled(@size, 0)
-  if delay_until_met(outgoing, edit times, List.filled_by(@size, i => Event(i))) is some(chain) {
+  if delay_until_met(outgoing, edit times) is some(chain) {
     proof loop_rules_out_every_schedule(outgoing, chain)
     return :impossible(chain)
   }

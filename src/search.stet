@@ -37,32 +37,21 @@ type Progress =
   | due    // They have to be looked at.
   | stale  // That can wait, since whatever delayed this event is going to delay it again.
 
-// Returns a loop if the demands can't all be met. Only those that begin at `starts` may be unmet at
-// first. This is the Bellman-Ford method with a queue, and with Tarjan's way of setting stale
-// events aside, without which delays would follow one another all the way down a long chain.
-fn delay_until_met(
-  outgoing: [List<Demand>],
-  edit times: List<Int>,
-  starts: [Event],
-) -> List<Demand>? {
+// Returns a loop if the demands can't all be met. This is the Bellman-Ford method with a queue, and
+// with Tarjan's way of setting stale events aside, without which delays would follow one another
+// all the way down a long chain.
+fn delay_until_met(outgoing: [List<Demand>], edit times: List<Int>) -> List<Demand>? {
   proved require is_well_filed(outgoing) and times.size == outgoing.size
-  proved require every event, demands in outgoing {
-    starts.has(event) or every demand in demands { meets(times, demand) }
-  }
-
   claim if result is some(chain) {
     is_impossible_loop(outgoing, chain)
   } else {
     meets_all(times, outgoing)
   }
 
-  var progress = List.filled(times.size, Progress.met), is_queued = List.filled(times.size, false)
+  var progress = List.filled(times.size, Progress.due), is_queued = List.filled(times.size, true)
   var causes = List<Demand?>.filled(times.size, none)  // the demand that last delayed each event
   var queue = Deque<Event>()
-  for event in starts {
-    progress[event] = :due
-    if not replace(edit is_queued[event], true) { queue.push_back(event) }
-  }
+  for event in 0..times.size { queue.push_back(event) }
 
   while queue.pop_front() is some(event) {
     invariant is_up_to_date(progress, outgoing, times, except: none)

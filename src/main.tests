@@ -910,6 +910,40 @@ test "a reason that names what one of its neighbors doesn't share is refused" {
   })
 }
 
+fn check_reason(reason: Str) -> Text { send("desk", "CHECK north/morning BECAUSE {reason}") }
+
+test "next to a dash, a reason can name its reader's handover, but still nothing else" {
+  with_desk(() => {
+    swap = "t101-t202 turnaround too short"
+    for reason in [swap, "t202-bound line shut", "Held for t202--try later", "t202- held"] {
+      expect check_reason(reason) == "OK 0"
+    }
+
+    for reason in ["t101-t303 swap", "t202-ana", "t202-east"] {
+      expect check_reason(reason) == "ERR bad"
+    }
+
+    expect try_reload("north/morning BECAUSE {swap}") == "OK 0"
+    expect send("north", "DROPPED") == "{morning_dropped} {swap}"
+  })
+}
+
+test "a notice keeps its reason while the handovers on both sides of a dash are its reader's" {
+  with_desk(() => {
+    replaced = "{morning_dropped} Replaced by t404-t405"
+    expect try_reload("north/morning BECAUSE Replaced by t404-t405") == "OK 0"
+    edit_depot(central_with("handover t404 north\nhandover t405 north"))
+    expect try_reload("") == "OK 0"
+    expect send("north", "DROPPED") == replaced
+    start([])
+    sign_in_again(north_notices: replaced)
+
+    edit_depot(central_with("handover t404 north\nhandover t405 east"))
+    expect try_reload("") == "OK 0"
+    expect send("north", "DROPPED") == morning_dropped
+  })
+}
+
 test "a reason can't name what its own reload adds or takes away" {
   with_desk(() => {
     edit_depot(central_with("event fuel").replace("ana", "cy"))

@@ -1,8 +1,7 @@
 # Notes
 
 ## Open questions about the spec
-- **May a reason name a crew member, or something else that its neighbor doesn't share?** The ticket keeps a reason as typed, but rule 5 and SPEC.md forbid a reply such as `dropped morning Ana is sick`. Here the rule wins, and that reason gets `ERR bad`. The check goes by spelling, so it also refuses `running late` to North while East has a proposal `late`.
-- **What if a later file makes a saved reason name such a thing?** The ticket has a reason last as long as its notice. Here rule 5 wins again: the file is loaded, and the notice stays but loses its reason for good. A neighbor that had read the reason may guess why it went. The alternative is to refuse the file, which would let one uncleared notice block the operator.
+None.
 
 ## Rules that must always hold
 1. **The schedule is always possible.** A proposal is accepted exactly when some schedule meets it, the depot's limits and every other standing proposal.
@@ -16,7 +15,8 @@
 9. **No limit in the depot's file is ignored.** Wherever a good file is cut, the server either refuses it or holds every one of its limits. A file that loads has no limit hidden behind a carriage return.
 10. **A reload happens whole or not at all.** Each request is judged and answered wholly under the old limits or wholly under the new, so the schedule stays possible even when a proposal races a reload. `CHECK`, and a reload that's refused, change nothing.
 11. **Every drop leaves a notice, for its neighbor alone, and no crash separates them.** The notice lasts until that neighbor has a proposal with that id accepted, or withdraws that id. It takes no freedom and no quota.
-12. **A notice never shows any reason but the one that was given with its own drop, and no crash separates a drop from its reason.** The reason lasts as long as the notice, unless new limits would make it break rule 5.
+12. **A notice never shows any reason but the one that was given with its own drop, and no crash separates a drop from its reason.** The reason lasts as long as the notice, unless new limits would make it break rule 5. Then the file loads, and the notice loses its reason for good.
+13. **A reason that names nothing kept from its reader is accepted and kept.** Any other is refused, so no reason ever names a crew member.
 
 ## Other rules
 - The operator writes the depot's limits, in a file that's read at startup and at each `CHECK` or `RELOAD`. No caller can read them, and no neighbor can change them.

@@ -121,7 +121,7 @@ North then reads `dropped morning Signal failure at the border`. The reason is t
 - the name on an `event` line, or that of a handover that the reader doesn't share
 - another neighbor's name, or the id of another's standing proposal, unless the reader has one with that id too
 
-A whole name counts if there's no letter or digit on either side of it. So North can be told `t202 is held`, but not `Ana is sick`, `t303 is held` or `strong east wind`. **The check goes by spelling,** so it doesn't catch `anasilva`, a description, or a name that's in neither file. Nor does it catch a crew member's event without the member's name, such as `break-start`.
+A whole name counts if there's no letter or digit on either side of it. So North can be told `t202 is held` or `t101-t202 swap`, but not `Ana is sick`, `t101-t303 swap` or `strong east wind`. Except for a crew member's, a name doesn't count where it's only a part of the reader's own name or handover, as `east` is if North shares `t2-east`. **The check goes by spelling,** so it doesn't catch `anasilva`, a description, or a name that's in neither file. Nor does it catch a crew member's event without the member's name, such as `break-start`.
 
 If a later reload or start puts limits in force that keep something in a saved reason from its reader, such as a new crew member or a handover that's now only another neighbor's, the notice becomes a plain `dropped id` for good. A start has to save that, so it then fails if the disk is full.
 
@@ -191,7 +191,7 @@ These hold for the depot's limits as they were read, and for requests that run t
 **Only tested:**
 - That a good depot's file is accepted, that one that's cut short is refused or gives the same depot, and that nothing after `end` is ignored.
 - Reading the depot's limits and splitting its lines into words, and recording and looking up who shares what. Recording which end of which line makes each demand. Reading a request's line and its reason, and writing `LIST`, `DROPPED` and the desk's own replies, which includes that they name no crew member.
-- That the spelling check on a reason catches events, handovers, neighbors and proposals, and lets other reasons through. **So it isn't proved that a harmless reason is accepted or kept,** and one that has its reader's own handover next to a dash isn't (see REVIEWS.md).
+- That the spelling check on a reason catches events, handovers, neighbors and proposals, and lets other reasons through. **So it isn't proved that a harmless reason is accepted or kept.** src/state.tests compares the check with a model, on drawn names and reasons.
 - That a crew member's name that has no word, such as `101`, is caught, that no other handover's name is refused, and which lines the message gives.
 - That a reload reads the file afresh, the order of its refusals, and that a reply's limits and proposals are from the same moment.
 - That a connection passes the saved proposals to the proved functions and sends what they return, that the store lists them in order of neighbor and id, and that a start gets `--drop-misfits`, carries the drop out and puts its limits in force.

@@ -81,6 +81,27 @@ test spans {
   "t1"     => ["t1"]
 }
 
+// Returns those spans that don't lie within a known one. A known span lies within itself.
+pub fn spans_outside(name: Str, is_known: fn(Str) -> Bool) -> List<Text> {
+  var found = List<Text>(), known_until = 0
+  parts = name.split('-').list()
+  for first in 0..parts.size {
+    for last in reverse max(first, known_until)..parts.size {
+      span = parts[first..last + 1].join("-")
+      if is_known(span) {
+        known_until = last + 1
+        break
+      }
+
+      found.push(span)
+    }
+  }
+
+  found
+}
+
+expect spans_outside("t1-a-b", span => span == "t1-a") == ["t1-a-b", "a-b", "b"]
+
 // Names that can be looked up but not listed, so that they can't find their way into a reply.
 pub type Unlisted { names: Set<Text> }
 

@@ -26,15 +26,15 @@ fn names_crew(reason: Reason, depot: Depot) -> Bool {
   pieces.any(piece => depot.crew_words.has(piece))
 }
 
-// Returns whatever in the reason could be a name, apart from the neighbor's own and those of the
-// handovers that either depot shares with it.
+// Returns whatever in the reason could be a name, apart from the neighbor's own, those of the
+// handovers that either depot shares with it, and what only stands there as a part of one of those.
 pub fn unshared_names(reason: Reason, neighbor: Str, depot: Depot, next: Depot) -> List<Text> {
-  runs_in(reason)
-    .filter(
-      run => not (run == neighbor or depot.shares(neighbor, run) or next.shares(neighbor, run))
+  runs_in(reason).flat_map(run => {
+    names.spans_outside(
+      run,
+      name => name == neighbor or depot.shares(neighbor, name) or next.shares(neighbor, name),
     )
-    .flat_map(run => names.spans(run))
-    .filter(name => name != neighbor)
+  })
 }
 
 // Whether the reason names a crew member of the depot, or one of its events or neighbors that this

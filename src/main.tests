@@ -944,6 +944,22 @@ test "a notice keeps its reason while the handovers on both sides of a dash are 
   })
 }
 
+test "another neighbor's id that's only letters or only digits is an ordinary word in a reason" {
+  with_desk(() => {
+    for id in ["late", "the", "2", "p17", "plan-b"] {
+      expect send("east", "PROPOSE {id} window t303 * *").starts_with("OK")
+    }
+
+    for reason in ["t101 is running late", "Signal failure at the border", "track 2 is shut"] {
+      expect check_reason(reason) == "OK 0"
+    }
+
+    for reason in ["see p17", "Plan-B comes first", "clashes with east/late"] {
+      expect check_reason(reason) == "ERR bad"
+    }
+  })
+}
+
 test "a reason can't name what its own reload adds or takes away" {
   with_desk(() => {
     edit_depot(central_with("event fuel").replace("ana", "cy"))

@@ -12,9 +12,9 @@ fn draw_name(edit rng: random.Rng) -> Name {
   }
 }
 
-type Role = own_handover | other_handover | other_neighbor | event | crew
+type Role = own_handover | other_handover | other_neighbor | event | crew | own_id | other_id
 
-// The neighbor that reads the reason, and the other names that the depot knows.
+// The neighbor that reads the reason, and the other names in the depot's file and its proposals.
 data Cast { reader: Name, names: List<(Role, Name)> }
 
 fn Cast.all_in(self, roles: [Role]) -> List<Text> {
@@ -30,6 +30,7 @@ fn Cast.depot(self) -> Frozen<Depot> {
       :other_neighbor => "handover t{i} {name}"
       :event => "event {name}"
       :crew => "crew {name} on"
+      :own_id | :other_id => ""
     }
   })
 
@@ -85,10 +86,18 @@ fn long_words(text: Str) -> List<Text> {
   spaced.words().map(word => Text(word)).filter(word => word.size >= 2)
 }
 
-fn Cast.is_kept_from_reader(self, reason: Str) -> Bool {
+// The ids that name another neighbor's proposal.
+fn Cast.telling_ids(self) -> List<Text> {
+  @all_in([:other_id]).filter(id => {
+    has_both = id.bytes.any(c => c.is_letter()) and id.bytes.any(c => c.is_digit())
+    (has_both or id.has('-')) and not @all_in([:own_id]).has(id)
+  })
+}
+
+fn Cast.is_kept_from_reader(self, reason: Str, ids: [Text]) -> Bool {
   crew = @all_in([:crew])
   own = places_of([Text(@reader)] + @all_in([:own_handover]), reason)
-  others = places_of(@all_in([:other_handover, :other_neighbor, :event]), reason)
+  others = places_of(@all_in([:other_handover, :other_neighbor, :event]) + ids, reason)
   not places_of(crew, reason).is_empty()
     or crew.any(member => long_words(member).any(word => long_words(reason).has(word)))
     or others.any(((start, end)) => not own.any(((from, to)) => from <= start and end <= to))
@@ -98,11 +107,16 @@ fn Cast.is_kept_from_reader(self, reason: Str) -> Bool {
 
 const dropped_id: Name = "p"
 
-// The reader has one proposal, for the desk to drop.
+// The reader has one more proposal, for the desk to drop.
 fn Cast.state(self) -> State {
   var state = State {}
   state.put_in_force(@depot())
   state.proposals.put((@reader, dropped_id), [])
+  for (role, id) in @names {
+    if role is :own_id { state.proposals.put((@reader, id), []) }
+    if role is :other_id { state.proposals.put(("east", id), []) }
+  }
+
   state
 }
 
@@ -114,7 +128,7 @@ test "a reason is refused just if it names something that's kept from its reader
     reason = draw_reason(cast, edit rng)
     var state = cast.state()
     verdict = state.reload(cast.depot(), Set.of([key]), reason, [cast.reader])
-    if cast.is_kept_from_reader(reason) {
+    if cast.is_kept_from_reader(reason, cast.telling_ids()) {
       expect verdict is :indiscreet
     } else {
       expect verdict is :done and state.notices_of(cast.reader) == [(dropped_id, some(reason))]
@@ -129,10 +143,10 @@ test "a saved reason is lost just if a later file keeps something in it from its
   cast = draw_cast(edit rng)
   for _ in 0..20 {
     reason = draw_reason(cast, edit rng)
-    var state = State {}
+    var state = cast.state()
     state.drop([Proposal { neighbor: cast.reader, id: dropped_id, terms: [] }], reason)
     state.put_in_force(cast.depot())
-    left: Reason? = if cast.is_kept_from_reader(reason) { none } else { reason }
+    left: Reason? = if cast.is_kept_from_reader(reason, ids: []) { none } else { reason }
     expect state.notices_of(cast.reader) == [(dropped_id, left)]
   }
 }

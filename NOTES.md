@@ -16,7 +16,7 @@ None.
 10. **A reload happens whole or not at all.** Each request is judged and answered wholly under the old limits or wholly under the new, so the schedule stays possible even when a proposal races a reload. `CHECK`, and a reload that's refused, change nothing.
 11. **Every drop leaves a notice, for its neighbor alone, and no crash separates them.** The notice lasts until that neighbor has a proposal with that id accepted, or withdraws that id. It takes no freedom and no quota.
 12. **A notice never shows any reason but the one that was given with its own drop, and no crash separates a drop from its reason.** The reason lasts as long as the notice, unless new limits would make it break rule 5. Then the file loads, and the notice loses its reason for good.
-13. **A reason that names nothing kept from its reader is accepted and kept.** Any other is refused, so no reason ever names a crew member.
+13. **A reason that names nothing kept from its reader is accepted and kept.** Any other is refused, so no reason ever names a crew member. Another neighbor's id that's only letters, or only digits, doesn't name its proposal.
 
 ## Other rules
 - The operator writes the depot's limits, in a file that's read at startup and at each `CHECK` or `RELOAD`. No caller can read them, and no neighbor can change them.

@@ -119,7 +119,8 @@ North then reads `dropped morning Signal failure at the border`. The reason is t
 **A reason can't name a crew member, or anything else that one of its readers doesn't share.** It's checked against the limits in force and against the new file, with capitals counted as lower case. It's refused if it has:
 - a word of a crew member's name, or the whole name, as for a handover's name below
 - the name on an `event` line, or that of a handover that the reader doesn't share
-- another neighbor's name, or the id of another's standing proposal, unless the reader has one with that id too
+- another neighbor's name
+- the id of another's standing proposal, unless the reader has one with that id too. **An id that's only letters, or only digits, is an ordinary word or number, and isn't caught.** So East's `late` or `2` blocks no reason, but its `p17` or `plan-b` does.
 
 A whole name counts if there's no letter or digit on either side of it. So North can be told `t202 is held` or `t101-t202 swap`, but not `Ana is sick`, `t101-t303 swap` or `strong east wind`. Except for a crew member's, a name doesn't count where it's only a part of the reader's own name or handover, as `east` is if North shares `t2-east`. **The check goes by spelling,** so it doesn't catch `anasilva`, a description, or a name that's in neither file. Nor does it catch a crew member's event without the member's name, such as `break-start`.
 

@@ -897,16 +897,18 @@ test "a reason that names what one of its neighbors doesn't share is refused" {
   with_desk(() => {
     start(["{tokens},west:west-0123456789abcdef"])
     sign_in_again()
-    for reason in ["Ana is sick", "bo.on moved", "for East", "for West", "see t303", "see late"] {
+    north_proposes("PROPOSE am-1 window t101 * *")
+    expect send("east", "PROPOSE pm-1 window t303 * *").starts_with("OK")
+    for reason in ["Ana is sick", "bo.on moved", "for East", "for West", "see t303", "see pm-1"] {
       expect try_reload("north/morning BECAUSE {reason}") == "ERR bad"
     }
 
-    for reason in ["t101 is held", "t303 is held", "morning is out", "late is out"] {
+    for reason in ["t101 is held", "t303 is held", "am-1 is out", "pm-1 is out"] {
       expect try_reload("north/morning east/late BECAUSE {reason}") == "ERR bad"
     }
 
-    expect send("east", "PROPOSE morning window t303 * *").starts_with("OK")
-    expect try_reload("north/morning BECAUSE North's t101 is held all morning") == "OK 0"
+    expect send("east", "PROPOSE am-1 window t303 * *").starts_with("OK")
+    expect try_reload("north/morning BECAUSE North's t101 is held for am-1") == "OK 0"
   })
 }
 

@@ -37,6 +37,11 @@ pub fn unshared_names(reason: Reason, neighbor: Str, depot: Depot, next: Depot) 
   })
 }
 
+// An id like this is an ordinary word or number in a reason, and doesn't name its proposal.
+pub fn is_ordinary(id: Str) -> Bool {
+  id.bytes.all(c => c.is_letter()) or id.bytes.all(c => c.is_digit())
+}
+
 // Whether the reason names a crew member of the depot, or one of its events or neighbors that this
 // neighbor doesn't share. `next` is the depot that's about to replace it, or else the same one.
 pub fn gives_away(reason: Reason, neighbor: Str, depot: Depot, next: Depot) -> Bool {

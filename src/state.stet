@@ -307,7 +307,11 @@ pub fn State.is_indiscreet(
       or callers.any(caller => mentioned.has(caller.lower_ascii()))
       or @proposals.all()
         .keys()
-        .any(((_, id)) => mentioned.has(id) and not @proposals.has((neighbor, id)))
+        .any(
+          ((_, id)) => mentioned.has(id)
+            and not reasons.is_ordinary(id)
+            and not @proposals.has((neighbor, id))
+        )
   })
 }
 

@@ -1291,3 +1291,65 @@ test "a shutdown doesn't wait for an idle neighbor" {
     expect checkpoint().at - since.at < 1000
   })
 }
+
+// ## Replies that aren't read
+
+// North's offer, proposals and notices each come to more than the network holds unread.
+fn with_long_replies(scenario: fn()) {
+  with_desk(() => {
+    ids = List.filled_by(300, i => "{i}-".pad_end(64, 'x'))
+    chain = List.filled_by(80, i => "handover {ids[i]} north\ngap t101 {ids[i]} 0 5")
+    for id in ids { north_proposes("PROPOSE {id} window t101 * *") }
+    north_proposes("PROPOSE bulk {List.filled(4_500, "window t101 * *").join(";")}")
+    edit_depot(central_with(chain.join("\n")))
+    named = ids.map(id => "north/{id}").join(" ")
+    expect send("desk", "RELOAD {named} BECAUSE {"~".repeat(200)}") == "OK 0"
+    scenario()
+  })
+}
+
+// Sends a line, and reads nothing.
+fn leave_unread(connection: Str, request: Str) {
+  expect write_bytes(connection, "{request}\n", 0s).bytes() == ""
+  scenarios.wait(1s)
+}
+
+test "a long reply that isn't read keeps its caller from getting more, until it reads or hangs up" {
+  set_time_limit(120s)
+  with_long_replies(() => {
+    open_to_east_now = send("east", "SHOW")
+    for (caller, request) in [
+      ("north", "SHOW"),
+      ("north", morning),
+      ("north", "PROPOSE spare window t101 * *".pad_end(100_000)),
+      ("north", "LIST"),
+      ("north", "DROPPED"),
+      ("desk", "STANDING"),
+      ("desk", "OFFER north"),
+    ] {
+      whole = send(caller, request)
+      for hangs_up in [false, true] {
+        expect send("stalled", "HELLO {caller}-0123456789abcdef").starts_with("OK")
+        leave_unread("stalled", request)
+        expect write_bytes(caller, "{request}\n", 11s).bytes() == "ERR busy\n"
+        expect send("east", "SHOW") == open_to_east_now
+        if not hangs_up { expect reply_on("stalled") == whole }
+        scenarios.close("stalled")
+        expect send(caller, request) == whole
+      }
+    }
+  })
+}
+
+test "a long list of notices that isn't read holds up only its neighbor's next sign-in" {
+  set_time_limit(120s)
+  with_long_replies(() => {
+    (hello, notices) = ("HELLO north-0123456789abcdef", send("north", "DROPPED"))
+    leave_unread("stalled", hello)
+    reply = write_bytes("second", "{hello}\n", 11s)
+    expect reply.bytes() == "ERR busy\n" and reply.is_closed()
+    sign_in("new east", "east")
+    expect reply_on("stalled") == notices
+    sign_in("third", "north", notices)
+  })
+}

@@ -17,6 +17,7 @@ None.
 11. **Every drop leaves a notice, for its neighbor alone, and no crash separates them.** The notice lasts until that neighbor has a proposal with that id accepted, or withdraws that id. It takes no freedom and no quota.
 12. **A notice never shows any reason but the one that was given with its own drop, and no crash separates a drop from its reason.** The reason lasts as long as the notice, unless new limits would make it break rule 5. Then the file loads, and the notice loses its reason for good.
 13. **A reason that names nothing kept from its reader is accepted and kept.** Any other is refused, so no reason ever names a crew member. Another neighbor's id that's only letters, or only digits, doesn't name its proposal.
+14. **A neighbor that doesn't read its replies holds up only itself,** however many connections it opens.
 
 ## Other rules
 - The operator writes the depot's limits, in a file that's read at startup and at each `CHECK` or `RELOAD`. No caller can read them, and no neighbor can change them.
@@ -34,7 +35,7 @@ None.
 - At startup, saved proposals are tried in order of neighbor and then id. One is a misfit, as a whole, if it names a handover that's no longer shared, or conflicts with the limits and those kept before it.
 - A misfit stops the start, and is named, unless the operator has it dropped.
 - Taking a neighbor's token away leaves its proposals standing. To drop them, name them in a `RELOAD`, or stop sharing its handovers. Tokens are only read at startup.
-- A neighbor, or a name at the desk, has one request in progress at a time, over all of its connections. Reloads also take turns, so an older reading of the file never replaces a newer one. A request that waits 10 seconds for a turn gets `ERR busy`.
+- A neighbor, or a name at the desk, has one request in progress at a time, over all of its connections, until the reply has been sent. Its sign-ins take turns with one another too, and so does the reading of its lines that are over 4 KiB. Reloads also take turns, so an older reading of the file never replaces a newer one. A request that waits 10 seconds for a turn gets `ERR busy`.
 - A notice isn't pushed to a connection that's open. It doesn't say who dropped the proposal, and says why only if the desk gave a reason.
 - A tab in a reason separates words, as a space does. A reason that isn't UTF-8 gets `ERR bad`, though such bytes anywhere else in a line get `ERR unknown`.
 - A reason is checked against other neighbors' proposal ids, and the names in `TOKENS`, only when it's given. So no neighbor can take away another's reason by its choice of an id.
@@ -42,5 +43,6 @@ None.
 - In the desk's loop, a demand that the depot and a proposal both make is shown as the depot's. Of several lines that make it, the last is shown, and of several proposals, the first.
 - A `CHECK` reserves nothing, so a proposal or an edit that comes after it can still get the `RELOAD` refused.
 - A token is tried against the neighbors' list and then the desk's. For a token under 16 bytes, each miss counts toward a public address's limit on wrong guesses.
-- A connection is closed after 5 idle minutes, or if a line takes over 30 seconds to arrive.
+- A connection is closed after 5 idle minutes, if a line takes over 30 seconds to arrive, or if the caller reads none of a reply for a minute.
+- The server has room for one connection for each 256 KiB of its memory limit, or fewer if it has too few file descriptors.
 - A gap's ends are within 9,999,999,999 minutes of 0, and a time is in the years 0 to 9999.

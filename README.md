@@ -75,6 +75,8 @@ Anything else is `ERR` and a word:
 | `down` | The change may or may not have been saved. It's safe to send it again, as it is after no reply. A repeated `WITHDRAW` or `RELOAD` may get `missing`. |
 | `denied`, `unknown`, `long` | A bad sign-in, a command that's unknown or is the other side's, or a line over 1 MiB (1 KiB before sign-in). The connection is closed. |
 
+**A caller that doesn't read its replies holds up only itself.** Its request lasts until the reply has been sent, and its other requests wait for that, or get `ERR busy` after 10 seconds. Each name that has a token also has an equal share of the connections that the server has room for. Beyond that, its `HELLO` gets `ERR busy`, and the connection is closed.
+
 ## The desk
 An operator signs in with `HELLO`, which gets `OK 0`, and has only these commands.
 
@@ -197,6 +199,7 @@ These hold for the depot's limits as they were read, and for requests that run t
 - That a reload reads the file afresh, the order of its refusals, and that a reply's limits and proposals are from the same moment.
 - That a connection passes the saved proposals to the proved functions and sends what they return, that the store lists them in order of neighbor and id, and that a start gets `--drop-misfits`, carries the drop out and puts its limits in force.
 - That the searches end and never panic, and how long they take (src/speed.tests).
+- That a caller who doesn't read its replies, or opens many connections, holds up only itself (test/crowding.py).
 - The token check and the check that the two lists are apart, TLS, time limits, simultaneous callers and reloads, and that confirmed changes, drops, notices and reasons survive a crash.
 
 src/model.tests compares the whole server with a model that tries every schedule of a tiny depot, through crashes, new limits, reloads and drops. It also compares that depot's replies, byte for byte, with those of a twin that has no crew and no other neighbor.

@@ -1,7 +1,7 @@
 // Answers the operator's desk.
 part of talk
 
-// Callers take turns by their names, and a name in TOKENS' usual form can't have a colon.
+// The key of the turn that all reloads share.
 const reloading = ":reload"
 
 // A start would refuse the depot's file, or couldn't read it.

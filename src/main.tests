@@ -1353,3 +1353,17 @@ test "a long list of notices that isn't read holds up only its neighbor's next s
     sign_in("third", "north", notices)
   })
 }
+
+test "a long line that waits too long for another is skipped, and short ones don't wait for either" {
+  with_server(() => {
+    for connection in ["first", "second"] { sign_in(connection, "north") }
+    sign_in("east", "east")
+    expect write_bytes("first", "SHOW".pad_end(5_000), 1s).bytes() == ""
+    expect send("east", "SHOW".pad_end(5_000)) == open_to_east
+    expect send("second", "SHOW") == open_to_north
+    expect write_bytes("second", "{morning.pad_end(5_000)}\n", 11s).bytes() == "ERR busy\n"
+    expect send("second", "LIST") == "OK 0"
+    expect send("first", "") == open_to_north
+    expect send("second", morning.pad_end(5_000)) == after_morning
+  })
+}

@@ -20,6 +20,7 @@ import ./reasons { Reason }
 import ./state { database, State }
 
 const max_hello_size = 1_024
+const max_short_line_size = 4_096
 const max_line_size = 1 << 20
 const max_wait_for_turn = 10s
 
@@ -28,6 +29,8 @@ pub const options: listener.Options = listener.Options {
   request_read_timeout: 30s,
   shutdown_timeout: 4s,
   files_per_connection: 0,
+  // This covers its buffers, a short line and its wait for a turn. Anything larger takes a turn.
+  memory_per_connection: 128 << 10,
 }
 
 // No name and no token is in both.
@@ -39,6 +42,13 @@ pub fn Tokens.log_locked_out(self, depot: Depot) {
       Log.line("neighbor {neighbor} has no token, so it can't call")
     }
   }
+}
+
+// Each caller has an equal share of the listener's connections, so that none can take another's.
+fn Tokens.connection_limit(self) -> slots.Limit {
+  callers = @neighbors.names().size + @desk.names().size
+  share = options.effective_max_connections() / callers
+  slots.Limit { name: "connections", max_per_key: max(share, 1) }
 }
 
 type Side = neighbor | desk
@@ -55,25 +65,31 @@ pub fn handle_connection(edit connection: listener.Connection, tokens: Tokens, f
 
   claim before respond_to_desk(_, _, _) { last sign_in returned caller and caller.side is :desk }
 
-  caller = sign_in(edit connection, tokens) catch Rejection(reason) {
-    return connection.send(protocol.rejected(reason))
+  {
+    caller = sign_in(edit connection, tokens)
+    slots.try_run(tokens.connection_limit(), caller.name, () => {
+      converse(edit connection, caller, tokens, file)
+    }) else fail Rejection.busy
+  } catch Rejection(reason) {
+    connection.send(protocol.rejected(reason))
   }
+}
 
-  connection.send(match caller.side {
+// A rejection that comes out of this closes the connection.
+fn converse(edit connection: listener.Connection, caller: Caller, tokens: Tokens, file: cli.File) {
+  // A list of notices can be long. It has a turn of its own, so that it waits for no request.
+  in_turn(":greeting {caller.name}", () => connection.send(match caller.side {
     :neighbor => reply_with_notices(caller.name)
     :desk => protocol.ok([])
-  })
+  }))
 
   loop {
     connection.mark_idle()  // A shutdown doesn't wait for a connection that is between requests.
-    line = connection.read_line(max_line_size)
-    reply = respond_in_turn(caller, tokens, file, line) catch Rejection(reason) {
+    answer_next_line(edit connection, caller, tokens, file) catch Rejection(reason) {
       // The caller may be speaking another protocol, so its later lines mustn't run as commands.
-      if reason is :unknown { return connection.send(protocol.rejected(reason)) }
-      protocol.rejected(reason)
+      if reason is :unknown { fail reason }
+      connection.send(protocol.rejected(reason))
     }
-
-    connection.send(reply)
   }
 }
 
@@ -106,17 +122,46 @@ fn owner_of(token: Str, listed: config.Tokens, socket: net.Conn) -> Text? {
   }
 }
 
-// A caller has one request in progress at a time, so that it can't crowd the others out by opening
-// many connections.
-fn respond_in_turn(caller: Caller, tokens: Tokens, file: cli.File, line: [u8]) -> Text {
-  in_turn(caller.name, () => match caller.side {
-    :neighbor => respond(caller.name, line)
-    :desk => respond_to_desk(file, tokens, line)
-  })
+// A caller's long lines are read one at a time, or those that wait for a turn could fill the
+// memory.
+fn answer_next_line(
+  edit connection: listener.Connection,
+  caller: Caller,
+  tokens: Tokens,
+  file: cli.File,
+) {
+  line = connection.read_line(max_short_line_size) catch :too_long {
+    return slots.run_when_free(":long-line {caller.name}", () => 1, max_wait_for_turn, () => {
+      long_line = connection.read_line(max_line_size)
+      answer(edit connection, caller, tokens, file, long_line)
+    }) else {
+      connection.skip_line()
+      fail Rejection.busy
+    }
+  }
+
+  answer(edit connection, caller, tokens, file, line)
 }
 
-fn in_turn<E>(key: Str, write_reply: fn() -> Text fails E) -> Text fails E | Rejection {
-  slots.run_when_free(key, () => 1, max_wait_for_turn, write_reply) else fail Rejection.busy
+// A caller has one request in progress at a time, so that it can't crowd the others out by opening
+// many connections. That includes sending the reply, which holds its memory until it's been read.
+fn answer(
+  edit connection: listener.Connection,
+  caller: Caller,
+  tokens: Tokens,
+  file: cli.File,
+  line: [u8],
+) {
+  in_turn(caller.name, () => connection.send(match caller.side {
+    :neighbor => respond(caller.name, line)
+    :desk => respond_to_desk(file, tokens, line)
+  }))
+}
+
+// A key is a caller's name, or else begins with a colon, which a name in TOKENS' usual form can't
+// have.
+fn in_turn<T, E>(key: Str, work: fn() -> T fails E) -> T fails E | Rejection {
+  slots.run_when_free(key, () => 1, max_wait_for_turn, work) else fail Rejection.busy
 }
 
 fn respond(neighbor: Str, line: [u8]) -> Text {

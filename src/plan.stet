@@ -39,7 +39,6 @@ pub fn Plan.try_add(edit self, demands: [Demand]) -> Bool {
 
   var times = copy @times
   for at, demand in demands {
-    invariant is_well_filed(@outgoing) and meets_all(times, @outgoing)
     invariant @outgoing.size == (old self).outgoing.size and every event, now in @outgoing {
       now == (old self).outgoing[event] + begin_at(event, demands[..at])
     }
@@ -102,9 +101,7 @@ fn make_room(outgoing: [List<Demand>], edit times: List<Int>, added: Demand) -> 
   is_pending[added.to] = true
   backlog.push(added.to, times[added.to] - before[added.to])
   while backlog.pop() is some(event) {
-    invariant times.size == is_pending.size == outgoing.size
     invariant times[added.from] == start and meets(times, added)
-    invariant is_forced(outgoing, added, times, is_pending)
     invariant every other in 0..times.size {
       if is_pending[other] { backlog.has(other) }
     }
@@ -116,12 +113,8 @@ fn make_room(outgoing: [List<Demand>], edit times: List<Int>, added: Demand) -> 
     if not replace(edit is_pending[event], false) { continue }
     time = times[event]
     for at, demand in outgoing[event] {
-      invariant times.size == is_pending.size == outgoing.size
       invariant times[added.from] == start and meets(times, added)
       invariant is_forced(outgoing, added, times, is_pending)
-      invariant every other in 0..times.size {
-        if is_pending[other] { backlog.has(other) }
-      }
 
       invariant every other, demands in outgoing {
         other == event or is_pending[other] or every demand in demands { meets(times, demand) }
@@ -131,6 +124,8 @@ fn make_room(outgoing: [List<Demand>], edit times: List<Int>, added: Demand) -> 
         or (times[event] == time and every done in outgoing[event][..at] { meets(times, done) })
 
       if times[demand.to] >= time + demand.min { continue }
+
+      // Each of these delays follows from `added`, so this one would have it delay itself.
       if demand.to == added.from { return false }
       times[demand.to] = time + demand.min
       is_pending[demand.to] = true

@@ -142,7 +142,7 @@ If a later reload or start puts limits in force that keep something in a saved r
 
 Neighbors see a handover's name, so the file is refused if a handover's name and a crew member's have a word in common, whichever comes first. A *word* is a whole run of two or more letters, ended by a digit, a dash or either end of the name. So `ana-silva` rules out `t1-ana`, `t1ana` and `silva9`, but `al` doesn't rule out `central`. The file is also refused if a crew member's whole name stands between a handover's dashes or ends, as `101` does in `t-101`. The message gives two lines, the lower first: that of the earliest such handover, and the earliest `crew` line that it clashes with. **A name that's run together with other letters, as in `anasilva`, isn't caught.**
 
-With 8,000 events, and eight neighbors that each have 250 handovers and a full quota, a reply takes about a second. So does a start, or up to about 20 seconds if thousands of proposals no longer fit. (The slowest that was found takes about 30: it has 16,000 gaps between events chosen at random, and all 40,000 proposals are misfits.) A reload takes about as long as a start at which they all fit. An offer can have a gap for every pair of handovers, so one for 2,000 of them can have 2 million lines and take 3 seconds.
+With 8,000 events, and eight neighbors that each have 250 handovers and a full quota, a reply takes about a second. So does a start, or up to about 20 seconds if thousands of proposals no longer fit. (The slowest that were found take about 30: they have 16,000 to 32,000 gaps between events chosen at random, and all 40,000 proposals are misfits.) A reload takes about as long as a start at which they all fit. An offer can have a gap for every pair of handovers, so one for 2,000 of them can have 2 million lines and take 3 seconds.
 
 ## What's proved
 These hold for the depot's limits as they were read, and for requests that run to their end. They assume that Stet's store keeps its rows as it says.

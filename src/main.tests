@@ -3,40 +3,15 @@ import tasks
 import server/scenarios {
   power_loss, set_disk_fault, start, checkpoint, run_command, send_sigterm, write_bytes, write_file,
 }
+import ./scenes/helpers {
+  after_morning, begin, both_standing, central, central_with, dated, desk_tokens, edit_depot,
+  failed_start, first_lines, hello, late, late_dropped, later_relief, morning, morning_dropped,
+  morning_listed, north_proposes, open_to_east, open_to_north, refusal_of, reply_on, send, sign_in,
+  sign_in_again, start_with_options, tokens, try_reload, what_is_shown, with_desk, with_rest_until,
+  with_server,
+}
 
 with scenarios
-
-const tokens = "TOKENS=north:north-0123456789abcdef,east:east-0123456789abcdef"
-
-const central: Str = embed "../examples/central.depot"
-
-fn with_server(scenario: fn()) {
-  scenarios.run(
-    main,
-    settings: ["--depot", "central.depot", "--listen", "127.0.0.1:8090", tokens],
-    files: [("central.depot", central)],
-    scenario,
-  )
-}
-
-// Sends a request on the named connection, which stays open. Returns the reply, which is empty if
-// there wasn't one.
-fn send(connection: Str, request: Str) -> Text {
-  write_bytes(connection, "{request}\n", 10s).bytes().utf8_lossy().trim_end()
-}
-
-fn sign_in(connection: Str, neighbor: Str, notices: Str = "OK 0") {
-  expect send(connection, "HELLO {neighbor}-0123456789abcdef") == notices
-}
-
-const open_to_north = """
-  OK 3
-  window t101 2027-03-01T06:45Z 2027-03-01T12:45Z
-  window t202 2027-03-01T11:15Z 2027-03-01T17:15Z
-  gap t101 t202 270 390
-  """
-
-const open_to_east = "OK 1\nwindow t303 2027-03-01T13:00Z 2027-03-01T19:00Z"
 
 // ## Negotiating
 
@@ -47,18 +22,6 @@ test "each neighbor is shown just its own handovers" {
     expect send("east", "SHOW") == open_to_east
   })
 }
-
-const morning = "PROPOSE morning window t101 2027-03-01T09:00Z 2027-03-01T09:30Z"
-const morning_listed = "OK 1\nmorning window t101 2027-03-01T09:00Z 2027-03-01T09:30Z"
-
-const morning_dropped = "OK 1\ndropped morning"
-
-const after_morning = """
-  OK 3
-  window t101 2027-03-01T09:00Z 2027-03-01T09:30Z
-  window t202 2027-03-01T13:30Z 2027-03-01T16:00Z
-  gap t101 t202 270 390
-  """
 
 test "a proposal narrows everyone's windows, and only its maker can list it" {
   with_server(() => {
@@ -211,9 +174,9 @@ test "a proposal isn't refused on account of one that hasn't been saved yet" {
   with_server(() => {
     for neighbor in ["north", "east"] { sign_in(neighbor, neighbor) }
     set_disk_fault(:slow(5s))
-    expect write_bytes("north", "{morning}\n", 1s).bytes() == ""
-    expect write_bytes("east", "PROPOSE p window t303 * 2027-03-01T14:00Z\n", 1s).bytes() == ""
-    expect write_bytes("east", "", 30s).bytes().starts_with("IMPOSSIBLE")
+    begin("north", morning)
+    begin("east", "PROPOSE p window t303 * 2027-03-01T14:00Z")
+    expect reply_on("east").starts_with("IMPOSSIBLE")
   })
 }
 
@@ -246,13 +209,11 @@ test "whatever fails, a confirmed withdrawal is kept" {
 
 // ## The depot's file
 
-fn central_with(limit: Str) -> Text { central.replace("\nend\n", "\n{limit}\nend\n") }
-
 test "the server doesn't start with limits that can't hold" {
   with_server(() => {
     send_sigterm()
-    write_file("central.depot", central_with("gap ana.on ana.off * 300"))
-    result = run_command("--depot central.depot --listen 127.0.0.1:8090")
+    edit_depot(central_with("gap ana.on ana.off * 300"))
+    result = failed_start()
     expect result.exit_code == 2
     expect result.stderr.contains("lines 11, 12, 13, 14, 15, 24: these limits can't all hold")
   })
@@ -265,11 +226,11 @@ test "a proposal that new limits rule out is only dropped if the operator says s
     expect send("east", "PROPOSE late window t303 2027-03-01T14:00Z *").starts_with("OK 1")
     send_sigterm()
 
-    write_file("central.depot", central_with("window ana.on * 2027-03-01T07:00Z"))
-    result = run_command("--depot central.depot --listen 127.0.0.1:8090")
+    edit_depot(central_with("window ana.on * 2027-03-01T07:00Z"))
+    result = failed_start()
     expect result.exit_code == 2 and result.stderr.contains("proposal morning from north no longer")
 
-    start(["--depot", "central.depot", "--listen", "127.0.0.1:8090", "--drop-misfits"])
+    start_with_options(["--drop-misfits"])
     sign_in("new north", "north", morning_dropped)
     sign_in("new east", "east")
     expect send("new north", "LIST") == "OK 0"
@@ -277,27 +238,22 @@ test "a proposal that new limits rule out is only dropped if the operator says s
   })
 }
 
-const plain_start = "--depot central.depot --listen 127.0.0.1:8090"
-
-// Each proposal fits these limits by itself, but they no longer fit together.
-const later_relief = central_with("gap t101 t303 480 *")
-
 // Leaves the server stopped, with North's proposal as a misfit.
 fn save_proposals_and_change_limits() {
   for neighbor in ["north", "east"] { sign_in("old {neighbor}", neighbor) }
   expect send("old north", morning) == after_morning
   expect send("old east", "PROPOSE early window t303 * 2027-03-01T16:00Z").starts_with("OK 1")
   send_sigterm()
-  write_file("central.depot", later_relief)
+  edit_depot(later_relief)
 }
 
 test "a start that's refused drops nothing" {
   with_server(() => {
     save_proposals_and_change_limits()
-    expect run_command(plain_start).exit_code == 2
+    expect failed_start().exit_code == 2
 
-    write_file("central.depot", central)
-    start(plain_start.words().map(word => Text(word)))
+    edit_depot(central)
+    start_with_options([])
     sign_in("north", "north")
     expect send("north", "LIST") == morning_listed
   })
@@ -306,11 +262,11 @@ test "a start that's refused drops nothing" {
 test "a dropped proposal stays dropped after a power loss, even if the old limits come back" {
   with_server(() => {
     save_proposals_and_change_limits()
-    start("{plain_start} --drop-misfits".words().map(word => Text(word)))
+    start_with_options(["--drop-misfits"])
     power_loss()
 
-    write_file("central.depot", each(later_relief, central))
-    start(plain_start.words().map(word => Text(word)))
+    edit_depot(each(later_relief, central))
+    start_with_options([])
     sign_in("north", "north", morning_dropped)
     sign_in("east", "east")
     expect send("north", "LIST") == "OK 0"
@@ -322,11 +278,10 @@ test "a dropped proposal stays dropped after a power loss, even if the old limit
 test "whatever fails during a drop, the proposals that fit are kept" {
   with_server(() => {
     save_proposals_and_change_limits()
-    dropping = "{plain_start} --drop-misfits".words().map(word => Text(word))
-    simulate(() => start(dropping))
+    simulate(() => start_with_options(["--drop-misfits"]))
     power_loss()
 
-    start(dropping)
+    start_with_options(["--drop-misfits"])
     sign_in("north", "north", morning_dropped)
     sign_in("east", "east")
     expect send("north", "LIST") == "OK 0"
@@ -336,7 +291,7 @@ test "whatever fails during a drop, the proposals that fit are kept" {
 
 fn start_with_a_notice() {
   save_proposals_and_change_limits()
-  start("{plain_start} --drop-misfits".words().map(word => Text(word)))
+  start_with_options(["--drop-misfits"])
   sign_in("north", "north", morning_dropped)
 }
 
@@ -346,7 +301,7 @@ test "a notice outlasts refusals, other ids and other neighbors" {
     sign_in("east", "east")
     expect send("north", morning).starts_with("IMPOSSIBLE")
     expect send("north", "PROPOSE morning window t303 * *") == "ERR unshared"
-    expect send("north", "PROPOSE other window t101 * *").starts_with("OK")
+    north_proposes("PROPOSE other window t101 * *")
     expect send("north", "WITHDRAW other").starts_with("OK")
     expect send("east", "WITHDRAW morning") == "ERR missing"
     expect send("east", "PROPOSE morning window t303 * *").starts_with("OK")
@@ -372,7 +327,7 @@ test "a notice takes no quota" {
   with_server(() => {
     start_with_a_notice()
     bulk = List.filled(state.max_terms, "window t101 * *").join(";")
-    expect send("north", "PROPOSE bulk {bulk}").starts_with("OK")
+    north_proposes("PROPOSE bulk {bulk}")
     expect send("north", "PROPOSE morning window t101 * *") == "ERR quota"
     expect send("north", "DROPPED") == morning_dropped
   })
@@ -383,12 +338,12 @@ test "a proposal outlasts its neighbor's token, but not the sharing of its hando
     sign_in("north", "north")
     expect send("north", morning) == after_morning
     start(["TOKENS=east:east-0123456789abcdef"])
-    expect send("old north", "HELLO north-0123456789abcdef") == "ERR denied"
+    expect send("old north", hello("north")) == "ERR denied"
     sign_in("east", "east")
     expect send("east", "SHOW") == "OK 1\nwindow t303 2027-03-01T15:15Z 2027-03-01T19:00Z"
 
-    write_file("central.depot", central.replace("handover t101 north", "event t101"))
-    start("{plain_start} --drop-misfits".words().map(word => Text(word)))
+    edit_depot(central.replace("handover t101 north", "event t101"))
+    start_with_options(["--drop-misfits"])
     sign_in("new east", "east")
     expect send("new east", "SHOW") == open_to_east
   })
@@ -398,23 +353,12 @@ test "a proposal follows its handover's name when the file's lines are moved" {
   with_server(() => {
     sign_in("before", "north")
     expect send("before", morning) == after_morning
-    write_file("central.depot", central.replace("handover t101", "event first\nhandover t101"))
+    edit_depot(central.replace("handover t101", "event first\nhandover t101"))
     start([])
     sign_in("after", "north")
     expect send("after", "SHOW") == after_morning
   })
 }
-
-// Stops the server, and returns what it says as it refuses to start on this file.
-fn refusal_of(file: Str) -> Text {
-  send_sigterm()
-  write_file("central.depot", file)
-  result = run_command("{plain_start} --drop-misfits")
-  expect result.exit_code == 2 and result.stdout == ""
-  result.stderr
-}
-
-fn first_lines(count: Size) -> Text { central.lines()[..count].map(line => "{line}\n").join("") }
 
 test "a file that's cut short is refused, and costs no saved proposal" {
   with_server(() => {
@@ -428,7 +372,7 @@ test "a file that's cut short is refused, and costs no saved proposal" {
     )
     expect refusal_of(cut).contains("`end` is missing, so the file may have been cut short")
 
-    write_file("central.depot", central)
+    edit_depot(central)
     start([])
     sign_in("after", "north")
     expect send("after", "LIST") == morning_listed
@@ -438,7 +382,7 @@ test "a file that's cut short is refused, and costs no saved proposal" {
 test "`end` needs no line break, and comments may follow it" {
   with_server(() => {
     ending = each("end", "end  # of the export\n\n# That was all.\n")
-    write_file("central.depot", "{first_lines(23)}{ending}")
+    edit_depot("{first_lines(23)}{ending}")
     start([])
     sign_in("north", "north")
     expect send("north", "SHOW") == open_to_north
@@ -460,7 +404,7 @@ test "a neighbor that isn't a name is refused, whatever TOKENS holds, and costs 
     mistyped = central.replace("t101 north", "t101 {each("north,east", "North", "north East")}")
     expect refusal_of(mistyped).contains("line 4: a name is 1 to 64 lower-case letters")
 
-    write_file("central.depot", central)
+    edit_depot(central)
     start([])
     sign_in("after", "north")
     expect send("after", "LIST") == morning_listed
@@ -469,7 +413,7 @@ test "a neighbor that isn't a name is refused, whatever TOKENS holds, and costs 
 
 test "a neighbor that has no token is only logged" {
   with_server(() => {
-    write_file("central.depot", central.replace("t101 north", "t101 north west"))
+    edit_depot(central.replace("t101 north", "t101 north west"))
     since = checkpoint()
     start([])
     expect since.log_lines().any(line => line.contains("west") and line.contains("can't call"))
@@ -506,7 +450,7 @@ test "a handover that has no word of a crew member's name is offered" {
       ("t101", "101"),
       ("end", "ana"),
     )
-    write_file("central.depot", small_file(handover, member))
+    edit_depot(small_file(handover, member))
     start([])
     sign_in("north", "north")
     expect send("north", "SHOW") == "OK 1\nwindow {handover} 2027-03-01T00:00Z 2027-03-02T00:00Z"
@@ -515,39 +459,6 @@ test "a handover that has no word of a crew member's name is offered" {
 
 // ## The desk
 
-const desk_tokens = "DESK_TOKENS=desk:desk-0123456789abcdef,night:night-0123456789abcdef"
-
-// Writes each time in full, so that 09:00 stands for 2027-03-01T09:00Z.
-fn dated(text: Str) -> Text {
-  lines = text.lines().map(line => {
-    line.words()
-      .map(word => if word.has(':') { "2027-03-01T{word}Z" } else { Text(word) })
-      .join(" ")
-  })
-
-  lines.join("\n")
-}
-
-const late = dated("PROPOSE late window t303 * 16:30")
-
-const both_standing =
-  dated("OK 2\neast late window t303 * 16:30\nnorth morning window t101 09:00 09:30")
-
-// North, East and the desk are signed in, and the proposals `morning` and `late` stand.
-fn with_desk(scenario: fn()) {
-  scenarios.run(
-    main,
-    settings: ["--depot", "central.depot", "--listen", "127.0.0.1:8090", tokens, desk_tokens],
-    files: [("central.depot", central)],
-    () => {
-      for caller in ["north", "east", "desk"] { sign_in(caller, caller) }
-      expect send("north", morning) == after_morning
-      expect send("east", late).starts_with("OK 1")
-      scenario()
-    },
-  )
-}
-
 test "the desk sees every proposal, in order, and each neighbor's offer" {
   with_desk(() => {
     expect send("desk", "STANDING") == both_standing
@@ -555,7 +466,7 @@ test "the desk sees every proposal, in order, and each neighbor's offer" {
     expect send("desk", "OFFER north") == send("north", "SHOW")
     expect send("desk", "OFFER west") == "OK 0"
 
-    expect send("north", "PROPOSE a window t101 * *;gap t101 t202 0 *").starts_with("OK")
+    north_proposes("PROPOSE a window t101 * *;gap t101 t202 0 *")
     expect send("desk", "STANDING").lines()[2] == "north a window t101 * *; gap t101 t202 0 *"
   })
 }
@@ -605,9 +516,9 @@ test "a name or a token that's both a neighbor's and the desk's stops the start"
 
 test "there's no desk without its token" {
   with_server(() => {
-    expect send("desk", "HELLO desk-0123456789abcdef") == "ERR denied"
+    expect send("desk", hello("desk")) == "ERR denied"
     start([desk_tokens])
-    expect send("stranger", "HELLO day-0123456789abcdef") == "ERR denied"
+    expect send("stranger", hello("day")) == "ERR denied"
   })
 }
 
@@ -621,26 +532,7 @@ test "the desk isn't given the notices of a neighbor that once had its name" {
 
 // ## Reloads
 
-fn edit_depot(text: Str) { write_file("central.depot", text) }
-
-// Expects CHECK to change nothing, and then RELOAD to get the same reply, which it returns.
-fn try_reload(named: Str) -> Text {
-  before = what_is_shown()
-  reply = send("desk", "CHECK {named}")
-  expect what_is_shown() == before
-  expect send("desk", "RELOAD {named}") == reply
-  expect reply == "OK 0" or what_is_shown() == before
-  reply
-}
-
-fn what_is_shown() -> List<Text> {
-  [send("desk", "STANDING")]
-    + ["north", "east"].flat_map(name => [send(name, "SHOW"), send(name, "DROPPED")])
-}
-
-fn with_rest_until(time: Str) -> Text { central.replace("T06:00Z *", "T{time}Z *") }
-
-// These are the ticket's cases 2 and 3.
+// Ana's rest ends too late for `morning`, and then just early enough.
 fn move_the_rest() {
   edit_depot(with_rest_until("09:00"))
   expect try_reload("")
@@ -654,7 +546,7 @@ fn move_the_rest() {
     == dated("OK 3\nwindow t101 09:15 09:30\nwindow t202 13:45 14:45\ngap t101 t202 270 330")
 }
 
-// Cases 4 and 5.
+// A new limit sets `morning` against `late`. The desk drops `late`, and East tries again.
 fn drop_one_and_propose_it_again() {
   edit_depot(later_relief)
   expect try_reload("") == dated("""
@@ -680,16 +572,7 @@ fn drop_one_and_propose_it_again() {
   expect send("east", "DROPPED") == "OK 0"
 }
 
-const late_dropped = "OK 1\ndropped late"
-
-fn sign_in_again(north_notices: Str = "OK 0", east_notices: Str = "OK 0") {
-  for caller in ["north", "east", "desk"] { scenarios.close(caller) }
-  sign_in("north", "north", north_notices)
-  sign_in("east", "east", east_notices)
-  sign_in("desk", "desk")
-}
-
-// Cases 6 and 7.
+// The file is cut short, and then gives t101 to East, so a start has to drop `morning`.
 fn spoil_the_file_and_start_on_it() {
   edit_depot(later_relief.replace("\nend\n", "\n"))
   expect try_reload("north") == "ERR bad"
@@ -702,7 +585,7 @@ fn spoil_the_file_and_start_on_it() {
   expect send("north", "SHOW") == after_morning
 
   send_sigterm()
-  start("{plain_start} --drop-misfits".words().map(word => Text(word)))
+  start_with_options(["--drop-misfits"])
   sign_in_again(north_notices: morning_dropped)
   expect send("north", "WITHDRAW morning") == dated("OK 1\nwindow t202 11:15 16:15")
   expect send("north", "DROPPED") == "OK 0"
@@ -726,7 +609,7 @@ test "a file that a start would refuse, or couldn't read, is refused without a n
       == "REFUSED 1\nlines 11, 12, 13, 14, 15, 24: these limits can't all hold within the period"
     edit_depot(central_with("handover t1-ana north"))
     expect try_reload("").starts_with("REFUSED 1\nlines 9, 24: neighbors see a handover's name")
-    write_file("central.depot", [0xff])
+    edit_depot([0xff])
     expect try_reload("") == "REFUSED 1\nit isn't UTF-8 text"
     scenarios.remove_file("central.depot")
     expect try_reload("") == "REFUSED 1\nno such file or folder"
@@ -780,9 +663,7 @@ test "a reload can renumber the events, and change the period and who shares wha
 
 test "notices are in order of id, and aren't proposals that the desk can name" {
   with_desk(() => {
-    for id in ["z", "a-1", "a"] {
-      expect send("north", "PROPOSE {id} window t101 * *").starts_with("OK")
-    }
+    for id in ["z", "a-1", "a"] { north_proposes("PROPOSE {id} window t101 * *") }
 
     expect try_reload("north/z east/late north/a-1") == "OK 0"
     expect try_reload("north/a") == "OK 0"
@@ -796,8 +677,6 @@ test "notices are in order of id, and aren't proposals that the desk can name" {
 
 const signal_failure = "OK 1\ndropped morning Signal failure at the border"
 const back_flooded = "dropped back Flooding; track 2/3 is shut"
-
-fn north_proposes(request: Str) { expect send("north", request).starts_with("OK") }
 
 fn give_a_reason_and_then_none() {
   expect try_reload("north/morning BECAUSE Signal failure at the border") == "OK 0"
@@ -850,7 +729,7 @@ fn have_reasons_refused() {
 fn drop_a_misfit_and_give_a_new_reason() {
   send_sigterm()
   edit_depot(with_rest_until("09:00"))
-  start("{plain_start} --drop-misfits".words().map(word => Text(word)))
+  start_with_options(["--drop-misfits"])
   sign_in_again("OK 2\n{back_flooded}\ndropped morning", late_flooded)
   expect send("north", "WITHDRAW back") == send("north", "SHOW")
   expect send("north", "DROPPED") == morning_dropped
@@ -1011,7 +890,7 @@ test "a check, or a reload or start that's refused, takes no reason away" {
     expect send("desk", "CHECK north/morning") == "OK 0"
     expect try_reload("").starts_with("IMPOSSIBLE")
     send_sigterm()
-    expect run_command(plain_start).exit_code == 2
+    expect failed_start().exit_code == 2
 
     // A start that takes no reason away has nothing to save.
     edit_depot(central)
@@ -1027,7 +906,7 @@ test "a start that can't take a reason away serves nobody" {
     send_sigterm()
     edit_depot(central_with("crew cy on"))
     set_disk_fault(:full)
-    result = run_command(plain_start)
+    result = failed_start()
     expect result.exit_code == 1 and result.stdout == ""
 
     set_disk_fault(:ok)
@@ -1037,15 +916,6 @@ test "a start that can't take a reason away serves nobody" {
 }
 
 // ## Reloads that race or fail
-
-// Sends a request that has to wait, and leaves it waiting.
-fn begin(connection: Str, request: Str) {
-  expect write_bytes(connection, "{request}\n", 1s).bytes() == ""
-}
-
-fn reply_on(connection: Str) -> Text {
-  write_bytes(connection, "", 30s).bytes().utf8_lossy().trim_end()
-}
 
 test "when a proposal and a reload want the same freedom at once, just one gets it" {
   with_desk(() => {
@@ -1066,7 +936,7 @@ test "when a proposal and a reload want the same freedom at once, just one gets 
 test "a reply that races a reload is wholly from before it, or wholly from after" {
   with_desk(() => {
     request = each("SHOW", morning, "WITHDRAW spare")
-    expect send("north", "PROPOSE spare window t101 * *").starts_with("OK")
+    north_proposes("PROPOSE spare window t101 * *")
     before = send("north", "SHOW")
     edit_depot(with_rest_until("08:30"))
     (desk, north) = simulate(
@@ -1162,39 +1032,31 @@ test "a reload that can't be saved neither loads nor drops anything" {
   })
 }
 
+// `because` ends the request, and `reason` ends each of its notices.
+fn reload_whatever_fails(because: Str, reason: Str) {
+  reply = simulate(() => send("desk", "RELOAD north/morning east/late{because}"))
+  power_loss()
+  start([])
+
+  sign_in("night", "night")
+  standing = send("night", "STANDING")
+  if standing == "OK 0" {
+    sign_in_again("{morning_dropped}{reason}", "{late_dropped}{reason}")
+  } else {
+    expect standing == both_standing and reply != "OK 0"
+    sign_in_again()
+  }
+}
+
 test "whatever fails, a reload drops all or none, each with its notice, and a confirmed one is kept" {
   with_desk(() => {
     edit_depot(with_rest_until("08:30"))
-    reply = simulate(() => send("desk", "RELOAD north/morning east/late"))
-    power_loss()
-    start([])
-
-    sign_in("night", "night")
-    standing = send("night", "STANDING")
-    if standing == "OK 0" {
-      sign_in_again(morning_dropped, late_dropped)
-    } else {
-      expect standing == both_standing and reply != "OK 0"
-      sign_in_again()
-    }
+    reload_whatever_fails(because: "", reason: "")
   })
 }
 
 test "whatever fails, no drop is parted from its reason" {
-  with_desk(() => {
-    reply = simulate(() => send("desk", "RELOAD north/morning east/late BECAUSE snow"))
-    power_loss()
-    start([])
-
-    sign_in("night", "night")
-    standing = send("night", "STANDING")
-    if standing == "OK 0" {
-      sign_in_again("{morning_dropped} snow", "{late_dropped} snow")
-    } else {
-      expect standing == both_standing and reply != "OK 0"
-      sign_in_again()
-    }
-  })
+  with_desk(() => reload_whatever_fails(because: " BECAUSE snow", reason: " snow"))
 }
 
 test "when two desks drop a proposal at once, its notice has the reason of the one that did" {
@@ -1244,11 +1106,11 @@ test "a neighbor's slow request holds up only its own other requests" {
     for connection in ["first", "second"] { sign_in(connection, "north") }
     sign_in("east", "east")
     set_disk_fault(:slow(15s))
-    expect write_bytes("first", "{morning}\n", 1s).bytes() == ""
+    begin("first", morning)
     expect write_bytes("east", "SHOW\n", 1s).bytes() == "{open_to_east}\n"
     expect write_bytes("second", "SHOW\n", 11s).bytes() == "ERR busy\n"
     set_disk_fault(:ok)
-    expect write_bytes("first", "", 30s).bytes() == "{after_morning}\n"
+    expect reply_on("first") == after_morning
   })
 }
 
@@ -1276,8 +1138,7 @@ test "a stranger can't send a long line" {
 test "the server doesn't fall back to plain text when it has only half of its TLS settings" {
   with_server(() => {
     send_sigterm()
-    result =
-      run_command("--depot central.depot --listen 127.0.0.1:8090 {each("--cert", "--key")} x")
+    result = failed_start("{each("--cert", "--key")} x")
     expect result.exit_code == 2 and result.stderr.contains("give both")
   })
 }
@@ -1329,7 +1190,7 @@ test "a long reply that isn't read keeps its caller from getting more, until it 
     ] {
       whole = send(caller, request)
       for hangs_up in [false, true] {
-        expect send("stalled", "HELLO {caller}-0123456789abcdef").starts_with("OK")
+        expect send("stalled", hello(caller)).starts_with("OK")
         leave_unread("stalled", request)
         expect write_bytes(caller, "{request}\n", 11s).bytes() == "ERR busy\n"
         expect send("east", "SHOW") == open_to_east_now
@@ -1344,9 +1205,9 @@ test "a long reply that isn't read keeps its caller from getting more, until it 
 test "a long list of notices that isn't read holds up only its neighbor's next sign-in" {
   set_time_limit(120s)
   with_long_replies(() => {
-    (hello, notices) = ("HELLO north-0123456789abcdef", send("north", "DROPPED"))
-    leave_unread("stalled", hello)
-    reply = write_bytes("second", "{hello}\n", 11s)
+    notices = send("north", "DROPPED")
+    leave_unread("stalled", hello("north"))
+    reply = write_bytes("second", "{hello("north")}\n", 11s)
     expect reply.bytes() == "ERR busy\n" and reply.is_closed()
     sign_in("new east", "east")
     expect reply_on("stalled") == notices

@@ -1,8 +1,6 @@
 // These tests run the real main on a simulated network, disk and clock.
 import tasks
-import server/scenarios {
-  power_loss, set_disk_fault, start, checkpoint, run_command, send_sigterm, write_bytes, write_file,
-}
+import server/scenarios { checkpoint, power_loss, send_sigterm, set_disk_fault, start, write_bytes }
 import ./scenes/helpers {
   after_morning, begin, both_standing, central, central_with, dated, desk_tokens, edit_depot,
   failed_start, first_lines, hello, late, late_dropped, later_relief, morning, morning_dropped,
@@ -219,147 +217,6 @@ test "the server doesn't start with limits that can't hold" {
   })
 }
 
-test "a proposal that new limits rule out is only dropped if the operator says so" {
-  with_server(() => {
-    for neighbor in ["north", "east"] { sign_in(neighbor, neighbor) }
-    expect send("north", morning) == after_morning
-    expect send("east", "PROPOSE late window t303 2027-03-01T14:00Z *").starts_with("OK 1")
-    send_sigterm()
-
-    edit_depot(central_with("window ana.on * 2027-03-01T07:00Z"))
-    result = failed_start()
-    expect result.exit_code == 2 and result.stderr.contains("proposal morning from north no longer")
-
-    start_with_options(["--drop-misfits"])
-    sign_in("new north", "north", morning_dropped)
-    sign_in("new east", "east")
-    expect send("new north", "LIST") == "OK 0"
-    expect send("new east", "LIST") == "OK 1\nlate window t303 2027-03-01T14:00Z *"
-  })
-}
-
-// Leaves the server stopped, with North's proposal as a misfit.
-fn save_proposals_and_change_limits() {
-  for neighbor in ["north", "east"] { sign_in("old {neighbor}", neighbor) }
-  expect send("old north", morning) == after_morning
-  expect send("old east", "PROPOSE early window t303 * 2027-03-01T16:00Z").starts_with("OK 1")
-  send_sigterm()
-  edit_depot(later_relief)
-}
-
-test "a start that's refused drops nothing" {
-  with_server(() => {
-    save_proposals_and_change_limits()
-    expect failed_start().exit_code == 2
-
-    edit_depot(central)
-    start_with_options([])
-    sign_in("north", "north")
-    expect send("north", "LIST") == morning_listed
-  })
-}
-
-test "a dropped proposal stays dropped after a power loss, even if the old limits come back" {
-  with_server(() => {
-    save_proposals_and_change_limits()
-    start_with_options(["--drop-misfits"])
-    power_loss()
-
-    edit_depot(each(later_relief, central))
-    start_with_options([])
-    sign_in("north", "north", morning_dropped)
-    sign_in("east", "east")
-    expect send("north", "LIST") == "OK 0"
-    expect send("east", "LIST") == "OK 1\nearly window t303 * 2027-03-01T16:00Z"
-    expect send("north", "SHOW").starts_with("OK 3\nwindow t101 2027-03-01T06:45Z")
-  })
-}
-
-test "whatever fails during a drop, the proposals that fit are kept" {
-  with_server(() => {
-    save_proposals_and_change_limits()
-    simulate(() => start_with_options(["--drop-misfits"]))
-    power_loss()
-
-    start_with_options(["--drop-misfits"])
-    sign_in("north", "north", morning_dropped)
-    sign_in("east", "east")
-    expect send("north", "LIST") == "OK 0"
-    expect send("east", "SHOW") == "OK 1\nwindow t303 2027-03-01T14:45Z 2027-03-01T16:00Z"
-  })
-}
-
-fn start_with_a_notice() {
-  save_proposals_and_change_limits()
-  start_with_options(["--drop-misfits"])
-  sign_in("north", "north", morning_dropped)
-}
-
-test "a notice outlasts refusals, other ids and other neighbors" {
-  with_server(() => {
-    start_with_a_notice()
-    sign_in("east", "east")
-    expect send("north", morning).starts_with("IMPOSSIBLE")
-    expect send("north", "PROPOSE morning window t303 * *") == "ERR unshared"
-    north_proposes("PROPOSE other window t101 * *")
-    expect send("north", "WITHDRAW other").starts_with("OK")
-    expect send("east", "WITHDRAW morning") == "ERR missing"
-    expect send("east", "PROPOSE morning window t303 * *").starts_with("OK")
-    expect send("east", "DROPPED") == "OK 0"
-    expect send("north", "DROPPED morning") == "ERR bad"
-    expect send("north", "DROPPED") == morning_dropped
-  })
-}
-
-test "a notice ends for good when its id is withdrawn or accepted" {
-  with_server(() => {
-    start_with_a_notice()
-    offer = send("north", "SHOW")
-    expect send("north", each("WITHDRAW morning", "PROPOSE morning window t101 * *")) == offer
-    expect send("north", "DROPPED") == "OK 0"
-    power_loss()
-    start([])
-    sign_in("after", "north")
-  })
-}
-
-test "a notice takes no quota" {
-  with_server(() => {
-    start_with_a_notice()
-    bulk = List.filled(state.max_terms, "window t101 * *").join(";")
-    north_proposes("PROPOSE bulk {bulk}")
-    expect send("north", "PROPOSE morning window t101 * *") == "ERR quota"
-    expect send("north", "DROPPED") == morning_dropped
-  })
-}
-
-test "a proposal outlasts its neighbor's token, but not the sharing of its handover" {
-  with_server(() => {
-    sign_in("north", "north")
-    expect send("north", morning) == after_morning
-    start(["TOKENS=east:east-0123456789abcdef"])
-    expect send("old north", hello("north")) == "ERR denied"
-    sign_in("east", "east")
-    expect send("east", "SHOW") == "OK 1\nwindow t303 2027-03-01T15:15Z 2027-03-01T19:00Z"
-
-    edit_depot(central.replace("handover t101 north", "event t101"))
-    start_with_options(["--drop-misfits"])
-    sign_in("new east", "east")
-    expect send("new east", "SHOW") == open_to_east
-  })
-}
-
-test "a proposal follows its handover's name when the file's lines are moved" {
-  with_server(() => {
-    sign_in("before", "north")
-    expect send("before", morning) == after_morning
-    edit_depot(central.replace("handover t101", "event first\nhandover t101"))
-    start([])
-    sign_in("after", "north")
-    expect send("after", "SHOW") == after_morning
-  })
-}
-
 test "a file that's cut short is refused, and costs no saved proposal" {
   with_server(() => {
     sign_in("before", "north")
@@ -522,14 +379,6 @@ test "there's no desk without its token" {
   })
 }
 
-test "the desk isn't given the notices of a neighbor that once had its name" {
-  with_server(() => {
-    start_with_a_notice()
-    start(["TOKENS=east:east-0123456789abcdef", "DESK_TOKENS=north:north-0123456789abcdef"])
-    sign_in("desk", "north")
-  })
-}
-
 // ## Reloads
 
 // Ana's rest ends too late for `morning`, and then just early enough.
@@ -658,18 +507,6 @@ test "a reload can renumber the events, and change the period and who shares wha
     expect send("desk", "OFFER west") == dated("OK 1\nwindow t101 09:15 09:30")
     expect send("north", "PROPOSE p window t202 * *") == "ERR unshared"
     expect send("north", "PROPOSE p window t303 * *").starts_with("OK 2")
-  })
-}
-
-test "notices are in order of id, and aren't proposals that the desk can name" {
-  with_desk(() => {
-    for id in ["z", "a-1", "a"] { north_proposes("PROPOSE {id} window t101 * *") }
-
-    expect try_reload("north/z east/late north/a-1") == "OK 0"
-    expect try_reload("north/a") == "OK 0"
-    expect send("north", "DROPPED") == "OK 3\ndropped a\ndropped a-1\ndropped z"
-    expect send("north", "LIST") == morning_listed
-    expect try_reload("north/a") == "ERR missing"
   })
 }
 

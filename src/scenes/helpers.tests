@@ -101,6 +101,15 @@ pub fn refusal_of(file: Str) -> Text {
   result.stderr
 }
 
+// Leaves the server stopped, with North's `morning` as a misfit. East's `early` still fits.
+pub fn save_proposals_and_change_limits() {
+  for neighbor in ["north", "east"] { sign_in("old {neighbor}", neighbor) }
+  expect send("old north", morning) == after_morning
+  expect send("old east", "PROPOSE early window t303 * 2027-03-01T16:00Z").starts_with("OK 1")
+  send_sigterm()
+  edit_depot(later_relief)
+}
+
 // ## Talking to it
 // A connection has a name of the test's choosing, which is usually its caller's. It's opened when
 // it's first used, and stays open.

@@ -1,4 +1,15 @@
-// These tests run the real main on a simulated network, disk and clock.
+// The neighbors' commands. Each test is a scene, which runs the real main on a simulated network,
+// disk and clock. For a new command, copy the tests whose comments begin with "Copy this".
+//
+// The other scenes are in src/scenes/, beside the helpers that they all share:
+//
+//     starting.tests      the depot's file and the settings, at a start
+//     misfits.tests       saved proposals that no longer fit at a start
+//     notices.tests       what a neighbor is told of a drop
+//     desk.tests          the desk's commands
+//     reload_races.tests  reloads that race or fail
+//     reasons.tests       the desk's reasons for its drops
+//     connections.tests   signing in, closing and taking turns
 import tasks
 import server/scenarios { power_loss, set_disk_fault, start }
 import ./scenes/helpers {
@@ -18,6 +29,7 @@ test "each neighbor is shown just its own handovers" {
   })
 }
 
+// Copy this for any command, to check its reply and what each neighbor sees afterward.
 test "a proposal narrows everyone's windows, and only its maker can list it" {
   with_server(() => {
     for neighbor in ["north", "east"] { sign_in(neighbor, neighbor) }
@@ -68,6 +80,7 @@ test "withdrawing gives back what that proposal took, and leaves the others" {
   })
 }
 
+// Copy this for a command that takes an id, to check that it can't reach another neighbor's.
 test "a neighbor can't withdraw or replace another's proposal" {
   with_server(() => {
     for neighbor in ["north", "east"] { sign_in(neighbor, neighbor) }
@@ -90,6 +103,7 @@ test "a crew's event or another neighbor's handover looks like one that doesn't 
   })
 }
 
+// Copy this for a command that has arguments.
 test "a malformed proposal is rejected, and the connection stays open" {
   with_server(() => {
     sign_in("north", "north")
@@ -111,6 +125,7 @@ test "a neighbor that has used its quota can still replace a proposal, and other
   })
 }
 
+// Copy this for a command that changes something. `only: []` varies just the order of the tasks.
 test "when two neighbors want the same freedom at once, just one gets it" {
   with_server(() => {
     for neighbor in ["north", "east"] { sign_in(neighbor, neighbor) }
@@ -128,6 +143,7 @@ test "when two neighbors want the same freedom at once, just one gets it" {
 
 // ## Failures
 
+// Copy this for a command that changes something, to check that a failed save leaves no trace.
 test "a proposal that can't be saved doesn't narrow anything" {
   with_server(() => {
     sign_in("north", "north")
@@ -164,6 +180,7 @@ test "a proposal isn't refused on account of one that hasn't been saved yet" {
   })
 }
 
+// Copy this for a command that changes something. It runs many times, with different faults.
 test "whatever fails, a confirmed proposal is kept" {
   with_server(() => {
     sign_in("writer", "north")

@@ -55,6 +55,7 @@ test "a line that isn't text closes the connection" {
   })
 }
 
+// Add each new command to this list, under the side that mustn't have it.
 test "neither side has the other's commands" {
   with_desk(() => {
     (caller, request) = each(

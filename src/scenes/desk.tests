@@ -10,6 +10,8 @@ with scenarios
 
 // ## Requests
 
+// Copy this for a new command of the desk's. If it changes something, copy the tests that are
+// marked in src/main.tests too.
 test "the desk sees every proposal, in order, and each neighbor's offer" {
   with_desk(() => {
     expect send("desk", "STANDING") == both_standing

@@ -13,8 +13,8 @@
 import tasks
 import server/scenarios { power_loss, set_disk_fault, start }
 import ./scenes/helpers {
-  after_morning, begin, morning, morning_listed, open_to_east, open_to_north, reply_on, send,
-  sign_in, with_server,
+  after_morning, begin, dated, morning, morning_listed, north_proposes, open_to_east, open_to_north,
+  reply_on, send, sign_in, with_morning, with_server,
 }
 
 with scenarios
@@ -110,6 +110,23 @@ test "a malformed proposal is rejected, and the connection stays open" {
     for rest in ["", "p", "P window t101 * *", "p window t101 * *;", "p gap t101 t202 0 1e99"] {
       expect send("north", "PROPOSE {rest}") == "ERR bad"
     }
+  })
+}
+
+test "an id has up to 64 characters, and a list is in order of id, with its terms written afresh" {
+  with_morning(() => {
+    (terms, longest) = ("gap t202 t101 -0390 *;window t101 * *", "x".repeat(64))
+    expect send("north", "PROPOSE {longest}x {terms}") == "ERR bad"
+    for id in [longest, "9", "10"] { north_proposes("PROPOSE {id} {terms}") }
+
+    listed = "gap t202 t101 -390 *; window t101 * *"
+    expect send("north", "LIST") == dated("""
+      OK 4
+      10 {listed}
+      9 {listed}
+      morning window t101 09:00 09:30
+      {longest} {listed}
+      """)
   })
 }
 

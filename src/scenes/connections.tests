@@ -2,7 +2,8 @@
 import server/scenarios { checkpoint, send_sigterm, set_disk_fault, start, write_bytes }
 import ./helpers {
   after_morning, begin, both_standing, central_with, desk_tokens, edit_depot, hello, morning,
-  north_proposes, open_to_east, open_to_north, reply_on, send, sign_in, with_desk, with_server,
+  morning_listed, north_proposes, open_to_east, open_to_north, reply_on, send, sign_in, with_desk,
+  with_morning, with_server,
 }
 
 with scenarios
@@ -44,6 +45,18 @@ test "a line that isn't a command closes the connection, and the lines after it 
     sign_in("north", "north")
     reply = write_bytes("north", "DANCE\nLIST\n", 1s)
     expect reply.bytes() == "ERR unknown\n" and reply.is_closed()
+  })
+}
+
+test "an empty line, a command in lower case or a second HELLO closes the connection too" {
+  with_morning(() => {
+    for i, line in ["", "show", hello("east")] {
+      sign_in("try {i}", "north")
+      reply = write_bytes("try {i}", "{line}\nWITHDRAW morning\n", 1s)
+      expect reply.bytes() == "ERR unknown\n" and reply.is_closed()
+    }
+
+    expect send("north", "LIST") == morning_listed
   })
 }
 

@@ -3,7 +3,7 @@ import server/scenarios { checkpoint, send_sigterm, start }
 import ./helpers {
   after_morning, both_standing, central, central_with, dated, edit_depot, late, late_dropped,
   later_relief, morning_dropped, morning_listed, north_proposes, refusal_of, send, sign_in_again,
-  start_with_options, try_reload, with_desk, with_rest_until,
+  start_with_options, try_reload, with_desk, with_morning, with_rest_until,
 }
 
 with scenarios
@@ -164,5 +164,31 @@ test "a reload can renumber the events, and change the period and who shares wha
     expect send("desk", "OFFER west") == dated("OK 1\nwindow t101 09:15 09:30")
     expect send("north", "PROPOSE p window t202 * *") == "ERR unshared"
     expect send("north", "PROPOSE p window t303 * *").starts_with("OK 2")
+  })
+}
+
+test "a repeated reload drops a proposal that has been made again since" {
+  with_morning(() => {
+    request = "RELOAD north/morning BECAUSE snow"
+    expect send("desk", request) == "OK 0"
+    expect send("desk", request) == "ERR missing"
+
+    north_proposes(dated("PROPOSE morning window t101 11:00 11:30"))
+    expect send("desk", "STANDING") == dated("OK 1\nnorth morning window t101 11:00 11:30")
+    expect send("desk", request) == "OK 0"
+    expect send("north", "LIST") == "OK 0"
+    expect send("north", "DROPPED") == "{morning_dropped} snow"
+  })
+}
+
+test "once two neighbors share a handover, one's proposal for it is the depot's limit to the other" {
+  with_morning(() => {
+    edit_depot(central.replace("t202 north", "t202 north east"))
+    expect try_reload("") == "OK 0"
+    expect send("east", dated("PROPOSE morning window t202 15:30 15:30"))
+      == dated("OK 2\nwindow t202 15:30 15:30\nwindow t303 17:15 19:00")
+    expect send("north", "SHOW") == dated("OK 2\nwindow t101 09:00 09:30\nwindow t202 15:30 15:30")
+    expect send("north", dated("PROPOSE back window t202 * 15:00"))
+      == dated("IMPOSSIBLE 2 30\nours window t202 15:30 *\nyours back window t202 * 15:00")
   })
 }

@@ -73,12 +73,19 @@ pub fn with_server(variables: [Text] = [], scenario: fn()) {
   )
 }
 
-// North, East and the desk are signed in, and the proposals `morning` and `late` stand. A second
-// desk, "night", has a token too.
-pub fn with_desk(scenario: fn()) {
+// North, East and the desk are signed in, and `morning` stands. A second desk, "night", has a
+// token.
+pub fn with_morning(scenario: fn()) {
   with_server([desk_tokens], () => {
     for caller in ["north", "east", "desk"] { sign_in(caller, caller) }
     expect send("north", morning) == after_morning
+    scenario()
+  })
+}
+
+// It's the same, but `late` stands too.
+pub fn with_desk(scenario: fn()) {
+  with_morning(() => {
     expect send("east", late).starts_with("OK 1")
     scenario()
   })
@@ -137,7 +144,7 @@ pub fn sign_in(connection: Str, caller: Str, notices: Str = "OK 0") {
   expect send(connection, hello(caller)) == notices
 }
 
-// After a restart in a scene that began with `with_desk`.
+// After a restart in a scene that began with `with_morning` or `with_desk`.
 pub fn sign_in_again(north_notices: Str = "OK 0", east_notices: Str = "OK 0") {
   for caller in ["north", "east", "desk"] { scenarios.close(caller) }
   sign_in("north", "north", north_notices)

@@ -1,9 +1,9 @@
 // What a start does with the saved proposals once the depot's file has changed.
 import server/scenarios { power_loss, send_sigterm, start }
 import ./helpers {
-  after_morning, central, central_with, edit_depot, failed_start, hello, later_relief, morning,
-  morning_dropped, morning_listed, open_to_east, save_proposals_and_change_limits, send, sign_in,
-  start_with_options, with_server,
+  after_morning, central, central_with, edit_depot, failed_start, hello, late_dropped, later_relief,
+  morning, morning_dropped, morning_listed, open_to_east, save_proposals_and_change_limits, send,
+  sign_in, sign_in_again, start_with_options, try_reload, with_desk, with_rest_until, with_server,
 }
 
 with scenarios
@@ -93,5 +93,21 @@ test "whatever fails during a drop, the proposals that fit are kept" {
     sign_in("east", "east")
     expect send("north", "LIST") == "OK 0"
     expect send("east", "SHOW") == "OK 1\nwindow t303 2027-03-01T14:45Z 2027-03-01T16:00Z"
+  })
+}
+
+test "a start that can't listen has already dropped its misfits and taken reasons away" {
+  with_desk(() => {
+    expect try_reload("east/late BECAUSE Cy is new") == "OK 0"
+    send_sigterm()
+    edit_depot(with_rest_until("09:00").replace("crew bo", "crew cy on\ncrew bo"))
+    scenarios.listen_at("another program", 8090)
+    expect failed_start("--drop-misfits").exit_code == 1
+    scenarios.close("another program")
+
+    edit_depot(central)
+    start([])
+    sign_in_again(morning_dropped, late_dropped)
+    expect send("north", "LIST") == "OK 0"
   })
 }

@@ -4,7 +4,7 @@ import server/scenarios { power_loss, send_sigterm, set_disk_fault, start, write
 import ./helpers {
   both_standing, central, central_with, dated, edit_depot, failed_start, first_lines, late_dropped,
   morning, morning_dropped, morning_listed, north_proposes, send, sign_in_again, start_with_options,
-  tokens, try_reload, with_desk, with_rest_until,
+  tokens, try_reload, with_desk, with_morning, with_rest_until,
 }
 
 with scenarios
@@ -171,6 +171,32 @@ test "a reason can't name what its own reload adds or takes away" {
     }
 
     expect try_reload("north/morning BECAUSE Change of crew") == "OK 0"
+  })
+}
+
+test "a reason can't name a handover that its own reload gives to another neighbor" {
+  with_morning(() => {
+    edit_depot(central.replace("t101 north", "t101 east"))
+    expect try_reload("north/morning BECAUSE t101 is cancelled") == "ERR bad"
+  })
+}
+
+test "a reason can name a handover that its own reload shares with its reader" {
+  with_morning(() => {
+    edit_depot(central.replace("t303 east", "t303 east north"))
+    expect check_reason("try t303") == "OK 0"
+  })
+}
+
+test "a reason can name its reader's handover as that leaves the file, and is kept" {
+  with_morning(() => {
+    edit_depot(central.replace("t101", "t111"))
+    expect try_reload("north/morning BECAUSE t101 is cancelled") == "OK 0"
+
+    cancelled = "{morning_dropped} t101 is cancelled"
+    start([])
+    sign_in_again(north_notices: cancelled)
+    expect send("north", "DROPPED") == cancelled
   })
 }
 

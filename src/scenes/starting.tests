@@ -1,8 +1,8 @@
 // Which files and settings the server starts with, and what it says of those that it refuses.
-import server/scenarios { checkpoint, send_sigterm, set_disk_fault, start }
+import server/scenarios { checkpoint, run_command, send_sigterm, set_disk_fault, start }
 import ./helpers {
   after_morning, central, central_with, desk_tokens, edit_depot, failed_start, first_lines, morning,
-  morning_listed, open_to_north, refusal_of, send, sign_in, tokens, with_server,
+  morning_listed, open_to_north, refusal_of, send, sign_in, tokens, with_morning, with_server,
 }
 
 with scenarios
@@ -146,5 +146,19 @@ test "the server starts on a full disk, with its limits in force" {
     start([])
     sign_in("after", "north")
     expect send("after", "SHOW") == after_morning
+  })
+}
+
+test "a start is refused if its data is in use, or should be there and isn't" {
+  with_morning(() => {
+    second = "--depot central.depot --listen 127.0.0.1:8091"
+    expect run_command(second).exit_code == 3
+
+    // The second try would find the folder if the first had made it.
+    for _ in 0..2 {
+      expect run_command("DATA_THERE=1 {second} --data elsewhere").exit_code == 2
+    }
+
+    expect send("north", "LIST") == morning_listed
   })
 }

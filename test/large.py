@@ -2,20 +2,18 @@
 """Runs the built server on a large depot, with every neighbor at its quota and calling at once,
 and then has the desk reload it."""
 import datetime
-import os
 import random
-import socket
-import subprocess
 import time
 from concurrent.futures import ThreadPoolExecutor
+
+from harness import MAX_LINE, Connection, environment, running_server, write_depot
 
 NEIGHBORS = [f"n{i}" for i in range(8)]
 HANDOVERS_EACH = 250
 MAX_TERMS = 5_000
-MAX_LINE = 1 << 20
 MAX_REASON = 200
 MINUTES = 14 * 24 * 60
-PORT = int(os.environ["PORT"])
+ENV = environment(NEIGHBORS)
 
 rng = random.Random(1)
 dropped = {}  # each neighbor's notices
@@ -38,7 +36,7 @@ def gap_near(first, second, slack):
     return f"gap {first} {second} {gap - rng.randrange(slack)} {gap + rng.randrange(slack)}"
 
 
-def depot_file():
+def depot_lines():
     lines = [f"period {at(0)} {at(MINUTES)}"]
     lines += [f"handover {name} {neighbor}" for neighbor in NEIGHBORS for name in shared[neighbor]]
 
@@ -52,29 +50,15 @@ def depot_file():
         pairs = [(on, first), (first, rest), (rest, second), (second, off), (on, off)]
         limits += [gap_near(a, b, 20) for a, b in pairs]
     rng.shuffle(limits)
-    return "\n".join(lines + limits + ["end"])
+    return lines + limits
 
 
-def start():
-    tokens = ",".join(f"{neighbor}:{neighbor}-0123456789abcdef" for neighbor in NEIGHBORS)
-    command = [os.environ["PROGRAM"], "--depot", "depot", "--listen", f"127.0.0.1:{PORT}"]
-    env = {**os.environ, "TOKENS": tokens, "DESK_TOKENS": "desk:desk-0123456789abcdef"}
-    server = subprocess.Popen(command, env=env, stdout=subprocess.PIPE)
-    assert server.stdout.readline().startswith(b"listening")
-    return server
-
-
-def ask(neighbor, request):
+def ask(caller, request):
     """Returns the reply's lines."""
-    with socket.create_connection(("127.0.0.1", PORT), timeout=120) as connection:
-        connection.sendall(f"HELLO {neighbor}-0123456789abcdef\n{request}\n".encode())
-        replies = connection.makefile()
-        notices = [f"dropped {id}\n" for id in dropped.get(neighbor, [])]
-        for line in [f"OK {len(notices)}\n"] + notices:
-            assert replies.readline() == line
-        header = replies.readline().strip()
-        count = 0 if header.startswith("ERR") else int(header.split()[1])
-        return [header] + [replies.readline().strip() for _ in range(count)]
+    with Connection(caller, request, timeout=120) as connection:
+        notices = [f"dropped {id}" for id in dropped.get(caller, [])]
+        assert connection.reply() == [f"OK {len(notices)}"] + notices
+        return connection.reply()
 
 
 def timed(neighbor, request):
@@ -124,11 +108,6 @@ def negotiate():
     return before, narrowed
 
 
-def write_depot(text):
-    with open("depot", "w") as file:
-        file.write(text)
-
-
 def reload(before, narrowed):
     """Leaves the depot as it was, and n6's and n7's proposals dropped."""
     standing = timed("desk", "STANDING")
@@ -139,21 +118,21 @@ def reload(before, narrowed):
     gaps = (line.split() for line in narrowed if line.startswith("gap"))
     was = {tuple(line.split()[1:3]): line.split()[-1] for line in before}
     _, first, second, _, high = next(gap for gap in gaps if was.get((gap[1], gap[2]), gap[4]) != gap[4])
-    write_depot(depot.replace("\nend", f"\ngap {first} {second} {int(high) + 1} *\nend"))
+    write_depot(depot + [f"gap {first} {second} {int(high) + 1} *"])
     refusal = timed("desk", "CHECK")
     assert refusal[0].startswith("IMPOSSIBLE") and refusal[0].endswith(" 1"), refusal
-    assert f"line {len(depot.splitlines())} min" in refusal
+    assert f"line {len(depot) + 1} min" in refusal
     assert not any("driver" in line for line in refusal)
     assert timed("desk", "RELOAD") == refusal
 
     # Every event gets another number, while the neighbors go on asking.
-    write_depot(depot.replace("\nhandover", "\nevent spare\nhandover", 1))
+    write_depot(depot[:1] + ["event spare"] + depot[1:])
     with ThreadPoolExecutor(2) as pool:
         shown = pool.map(lambda _: ask("n0", "SHOW"), range(2))
         assert timed("desk", "RELOAD") == ["OK 0"]
         assert all(reply == narrowed for reply in shown)
 
-    write_depot(depot.replace(" n7\n", " gone\n"))
+    write_depot([line[:-2] + "gone" if line.endswith(" n7") else line for line in depot])
     assert timed("desk", "RELOAD") == ["UNSHARED 1", "n7 bulk"]
     write_depot(depot)
     assert timed("desk", "RELOAD" + " n7/bulk" * (MAX_LINE // 8 - 1)) == ["OK 0"]
@@ -168,16 +147,14 @@ def reload(before, narrowed):
     dropped["n6"] = [f"bulk {reason}"]
 
 
-depot = depot_file()
+depot = depot_lines()
 write_depot(depot)
 
-server = start()
-try:
+with running_server(ENV):
     before, narrowed = negotiate()
-    server.kill()
-    server.wait()
 
-    server = start()
+# That server was killed, so this one starts as it would after a crash.
+with running_server(ENV) as server:
     assert ask("n0", "SHOW") == narrowed
     reload(before, narrowed)
     for neighbor in NEIGHBORS:
@@ -186,5 +163,3 @@ try:
 
     server.terminate()
     assert server.wait(timeout=10) == 0
-finally:
-    server.kill()

@@ -2,24 +2,20 @@
 """Times the built server's start on a large depot that has one event tied to every crew, once none
 of a neighbor's proposals fits."""
 import contextlib
-import os
-import socket
 import subprocess
 import time
+
+from harness import command, environment, running_server, sign_in, write_depot
 
 PROPOSALS = 1_000
 MAX_SECONDS = 10
 JUNE = "2027-06-01T00:00Z"
-PORT = int(os.environ["PORT"])
-COMMAND = [os.environ["PROGRAM"], "--depot", "depot", "--listen", f"127.0.0.1:{PORT}"]
-ENV = {**os.environ, "TOKENS": "n0:n0-0123456789abcdef", "DESK_TOKENS": "desk:desk-0123456789abcdef"}
+ENV = environment(["n0"])
 
 
-def write_depot(handovers, limits):
+def depot_with(handovers):
     lines = ["period 2027-01-01T00:00Z 2028-01-01T00:00Z", "event close"]
-    lines += [f"handover t{n} n{n % 8}" for n in handovers]
-    with open("depot", "w") as file:
-        file.write("\n".join(lines + limits + ["end"]))
+    return lines + [f"handover t{n} n{n % 8}" for n in handovers]
 
 
 def crew(n):
@@ -32,44 +28,30 @@ def crew(n):
 
 
 @contextlib.contextmanager
-def session(caller, options):
-    """Starts the server, and gives a function that returns the first line of a request's reply."""
+def timed_start(caller, options=()):
+    """Starts the server, which has to be quick, and signs the caller in."""
     began = time.monotonic()
-    with subprocess.Popen(COMMAND + options, env=ENV, stdout=subprocess.PIPE) as server:
-        try:
-            assert server.stdout.readline().startswith(b"listening")
-            assert time.monotonic() - began < MAX_SECONDS
-            with socket.create_connection(("127.0.0.1", PORT), timeout=60) as connection:
-                replies = connection.makefile()
-
-                def ask(request):
-                    connection.sendall(f"{request}\n".encode())
-                    header = replies.readline().strip()
-                    for _ in range(int(header.split()[1])):
-                        replies.readline()
-                    return header
-
-                assert ask(f"HELLO {caller}-0123456789abcdef") == "OK 0"
-                yield ask
-        finally:
-            server.kill()
+    with running_server(ENV, options):
+        assert time.monotonic() - began < MAX_SECONDS
+        with sign_in(caller) as connection:
+            yield connection
 
 
 # Offers are quicker to make while the depot has only n0's handovers.
-write_depot(range(0, 2_000, 8), [])
-with session("n0", []) as ask:
+write_depot(depot_with(range(0, 2_000, 8)))
+with timed_start("n0") as n0:
     for i in range(PROPOSALS):
-        assert ask(f"PROPOSE p{i} window t{8 * (i % 250)} {JUNE} *") == "OK 250"
+        assert n0.ask(f"PROPOSE p{i} window t{8 * (i % 250)} {JUNE} *")[0] == "OK 250"
 
-crews = [crew(n) for n in range(1, 2_000)]
-write_depot(range(2_000), crews)
-with session("desk", []) as ask:
-    assert ask("STANDING") == f"OK {PROPOSALS}"
+large = depot_with(range(2_000)) + [crew(n) for n in range(1, 2_000)]
+write_depot(large)
+with timed_start("desk") as desk:
+    assert desk.ask("STANDING")[0] == f"OK {PROPOSALS}"
 
-write_depot(range(2_000), crews + [f"window t1999 * {JUNE}"])
-refusal = subprocess.run(COMMAND, env=ENV, capture_output=True, text=True, timeout=MAX_SECONDS)
+write_depot(large + [f"window t1999 * {JUNE}"])
+refusal = subprocess.run(command(), env=ENV, capture_output=True, text=True, timeout=MAX_SECONDS)
 assert refusal.returncode == 2
 assert all(f"proposal p{i} from n0 no longer fits" in refusal.stderr for i in range(PROPOSALS))
 
-with session("desk", ["--drop-misfits"]) as ask:
-    assert ask("STANDING") == "OK 0"
+with timed_start("desk", ["--drop-misfits"]) as desk:
+    assert desk.ask("STANDING") == ["OK 0"]

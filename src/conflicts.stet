@@ -117,10 +117,6 @@ spec fn suits(proposals: [Proposal], events: Map<Text, Event>, times: [Int]) -> 
   }
 }
 
-spec fn leg_for(names: [Text], from: Int, to: Int, min: Int) -> Leg {
-  Leg { from: names.get(from - 1), to: names.get(to - 1), min }
-}
-
 // There may be several loops, and which one is found depends on every event and limit that's
 // searched. So this is given only what the neighbor may know, and not even the depot's period.
 fn explain(names: [Text], open: Outline, own: [Proposal]) -> Conflict? {
@@ -183,28 +179,4 @@ fn explain(names: [Text], open: Outline, own: [Proposal]) -> Conflict? {
   }
 
   Conflict { steps, shortfall: chain.sum(demand => demand.min) }
-}
-
-spec fn is_numbering(events: Map<Text, Event>, names: [Text]) -> Bool {
-  (every name, event in events { 1 <= event <= names.size and names[event - 1] == name })
-    and every name in names { events.has(name) }
-}
-
-fn numbered(names: [Text]) -> Map<Text, Event> {
-  claim is_numbering(result, names)
-
-  var events = Map<Text, Event>()
-  for at, name in names { events[name] = at + 1 }
-  events
-}
-
-// A negative minimum reads better as a maximum.
-fn term_for_demand(names: [Text], demand: Demand) -> Term {
-  claim result.legs() == [leg_for(names, demand.from, demand.to, demand.min)]
-
-  if demand.to == epoch or (demand.from != epoch and demand.min < 0) {
-    term_for(names, demand.to, demand.from, Range { min: none, max: -demand.min })
-  } else {
-    term_for(names, demand.from, demand.to, Range { min: demand.min, max: none })
-  }
 }

@@ -13,6 +13,9 @@ import ./depot { Depot, Handovers, LineEnd }
 import ./minutes { max_minutes }
 import ./names { Name }
 import ./network { Demand, Event, Network, Period, Plan, Schedule, epoch, meets }
+import ./numbering {
+  ends_of, is_end_of, is_numbering, leg_for, numbered, term_for, term_for_demand,
+}
 import ./outline { Gap, Outline }
 import ./terms { End, Leg, Range, Term }
 

@@ -26,10 +26,6 @@ spec fn makes(source: Source, demand: Demand, depot: Depot, proposals: [Proposal
   }
 }
 
-spec fn is_end_of(end: Term, term: Term) -> Bool {
-  end.legs().size == 1 and term.legs().has(end.legs()[0])
-}
-
 // Returns none if the proposals can all be honored. Unlike a neighbor's loop, this one is through
 // the whole network, so each of its demands is something that the operator can edit or drop.
 pub fn objection(depot: Depot, proposals: [Proposal]) -> Objection? {
@@ -101,17 +97,4 @@ fn sources_of(depot: Depot, proposals: [Proposal]) -> Map<Demand, Source> {
   }
 
   sources
-}
-
-// Returns each end that isn't open, written as it would be in a neighbor's loop.
-fn ends_of(term: Term) -> List<Term> {
-  claim every end in result { is_end_of(end, term) }
-
-  names: List<Text> = match term {
-    :window(event, _) => [event]
-    :gap(from, to, _) => [from, to]
-  }
-
-  demands = term.demands(numbered(names)) else panic("those are its names")
-  demands.map(demand => term_for_demand(names, demand))
 }

@@ -101,9 +101,3 @@ fn terms_for(names: [Text], open: Outline) -> List<Term> {
     term_for(names, gap.from, gap.to, Range { min: gap.min, max: gap.max })
   })
 }
-
-// The events are numbered as in an outline, so the first name is that of event 1.
-fn term_for(names: [Text], from: Event, to: Event, range: Range) -> Term {
-  if from == epoch { return :window(names[to - 1], range) }
-  :gap(names[from - 1], names[to - 1], range)
-}

@@ -157,9 +157,10 @@ fn Draft.add_line(edit self, words: [Str], line: Int) {
     ["event", _, ..] => for name in words[1..] { _ = @declare(checked(name)) }
     else => {
       term = terms.parse(words) else fail Problem.unreadable
-      for place, demand in term.demands(@events) else fail Problem.undeclared {
+      for (end, made) in term.demands_by_end(@events) else fail Problem.undeclared {
+        demand = made else continue
         @demands.push(demand)
-        @demand_lines[demand] = LineEnd { number: line, end: term.end_at(place) }
+        @demand_lines[demand] = LineEnd { number: line, end }
       }
     }
   }

@@ -154,19 +154,22 @@ pub fn Term.demands(self, events: Map<Text, Event>) -> List<Demand>? {
     every demand in demands { @makes(demand, events) }
   }
 
+  (try @demands_by_end(events)).filter_map(((_, demand)) => demand)
+}
+
+// It's the same, but says which end makes each demand. An open end makes none.
+pub fn Term.demands_by_end(self, events: Map<Text, Event>) -> [(End, Demand?); 2]? {
   match self {
-    :window(event, range) => range.demands(epoch, try events.get(event))
-    :gap(from, to, range) => range.demands(try events.get(from), try events.get(to))
+    :window(event, range) => range.demands_by_end(epoch, try events.get(event))
+    :gap(from, to, range) => range.demands_by_end(try events.get(from), try events.get(to))
   }
 }
 
-// Which end makes the demand at this place among the term's demands.
-pub fn Term.end_at(self, place: Size) -> End {
-  range = match self {
-    :window(_, range) | :gap(_, _, range) => range
-  }
-
-  if place == 0 and range.min is not none { :min } else { :max }
+fn Range.demands_by_end(self, from: Event, to: Event) -> [(End, Demand?); 2] {
+  [
+    (:min, @min.map(least => Demand { from, to, min: least })),
+    (:max, @max.map(most => Demand { from: to, to: from, min: -most })),
+  ]
 }
 
 // Returns the demands of all of these terms, or none if one names any other event.
@@ -188,11 +191,4 @@ pub fn all_demands(terms: [Term], events: Map<Text, Event>) -> List<Demand>? {
   var found = List<Demand>()
   for term in terms { found.append(try term.demands(events)) }
   found
-}
-
-fn Range.demands(self, from: Event, to: Event) -> List<Demand> {
-  var demands = List<Demand>()
-  if @min is some(least) { demands.push(Demand { from, to, min: least }) }
-  if @max is some(most) { demands.push(Demand { from: to, to: from, min: -most }) }
-  demands
 }

@@ -25,12 +25,12 @@ pub fn dropping_misfits_mends_the_schedule(edit state: State, depot: Depot) -> P
   )
 }
 
-pub fn withdrawing_keeps_the_schedule_possible(edit state: State, neighbor: Str, id: Name) -> Bool {
+pub fn withdrawing_keeps_the_schedule_possible(edit state: State, key: ProposalKey) -> Bool {
   claim result
 
   before = state.standing()
   if not negotiation.is_workable(state.depot(), before) { return true }
-  _ = state.withdraw(neighbor, id)
+  _ = state.withdraw(key)
   after = state.standing()
   proof negotiation.fewer_can_be_honored(state.depot(), before, after)
   negotiation.is_workable(state.depot(), after)
@@ -89,22 +89,22 @@ pub fn proposing_shows_only_the_freedom(
 pub fn withdrawing_shows_only_the_freedom(
   edit at_a: State,
   edit at_b: State,
-  neighbor: Str,
-  id: Name,
+  key: ProposalKey,
 ) -> ProofOnly<Bool> {
   claim result
 
+  (neighbor, id) = key
   (a, b) = (at_a.depot(), at_b.depot())
   (before_a, before_b) = (at_a.standing(), at_b.standing())
   spec are_alike = a.is_sound()
     and b.is_sound()
     and negotiation.look_alike(a, before_a, b, before_b, neighbor)
-    and at_a.notices.has((neighbor, id)) == at_b.notices.has((neighbor, id))
+    and at_a.notices.has(key) == at_b.notices.has(key)
 
   // The neighbor has the same proposals at both, so the id is missing at both or at neither.
   proof has_key_if_listed(at_a, neighbor, id, before_a)
   proof has_key_if_listed(at_b, neighbor, id, before_b)
-  is_same = match (at_a.withdraw(neighbor, id), at_b.withdraw(neighbor, id)) {
+  is_same = match (at_a.withdraw(key), at_b.withdraw(key)) {
     (some(first), some(second)) => {
       proof if are_alike {
         (left_a, left_b) = (
@@ -132,10 +132,10 @@ pub fn withdrawing_shows_only_the_freedom(
 pub fn withdrawing_restores_every_offer(edit state: State, proposal: Proposal, asker: Str) -> Bool {
   claim result
 
-  if state.proposals.has((proposal.neighbor, proposal.id)) { return true }
+  if state.proposals.has(proposal.key()) { return true }
   (depot, before) = (state.depot(), state.standing())
   _ = state.propose(proposal)
-  _ = state.withdraw(proposal.neighbor, proposal.id)
+  _ = state.withdraw(proposal.key())
   after = state.standing()
   proof negotiation.same_proposals_leave_same_freedom(depot, before, after, asker)
   proof negotiation.an_offer_shows_only_the_freedom(depot, before, depot, after, asker)

@@ -24,6 +24,8 @@ pub data Proposal { neighbor: Text, id: Name, terms: List<Term> }
 // A neighbor, and its id for a proposal.
 pub type ProposalKey = (Text, Name)
 
+pub fn Proposal.key(self) -> ProposalKey { (@neighbor, @id) }
+
 pub spec fn Proposal.is_shared(self, depot: Depot) -> Bool {
   every term in @terms { term.only_names(depot.shared_with(@neighbor)) }
 }

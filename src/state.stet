@@ -19,9 +19,8 @@ data Notice { reason: Reason? }
 const only_row = 0
 
 pub type State {
-  // These keys are a neighbor and its id for a proposal.
-  proposals: store.Table<(Text, Name), List<Term>> = store.Table(),
-  notices: store.Table<(Text, Name), Notice> = store.Table(),
+  proposals: store.Table<ProposalKey, List<Term>> = store.Table(),
+  notices: store.Table<ProposalKey, Notice> = store.Table(),
   // It isn't saved, since a start reads the file. It's in the store so that one change can replace
   // it and drop proposals, and so that no request sees it with another moment's proposals.
   in_force: store.Table<Int, Frozen<Depot>, store.Unsaved> = store.Table(),
@@ -90,14 +89,14 @@ pub fn State.put_in_force(edit self, depot: Frozen<Depot>) {
 }
 
 pub spec fn State.stands(self, proposal: Proposal) -> Bool {
-  @proposals.get((proposal.neighbor, proposal.id)) is some(terms) and terms == proposal.terms
+  @proposals.get(proposal.key()) is some(terms) and terms == proposal.terms
 }
 
 // Returns them in the order of their neighbors, and then of their ids.
 pub fn State.standing(self) -> List<Proposal> {
   claim every proposal: Proposal { result.has(proposal) == @stands(proposal) }
   claim every i, first in result {
-    every second in result[i + 1..] { first.neighbor != second.neighbor or first.id != second.id }
+    every second in result[i + 1..] { first.key() != second.key() }
   }
 
   @proposals.all().to_list().map(((key, terms)) => Proposal { neighbor: key.0, id: key.1, terms })
@@ -152,9 +151,7 @@ pub fn State.propose(edit self, proposal: Proposal) -> Verdict {
   claim if result is :accepted(judged) | :impossible(judged) {
     every other: Proposal {
       judged.has(other)
-        == (other == proposal
-          or ((old self).stands(other)
-            and (other.neighbor, other.id) != (proposal.neighbor, proposal.id)))
+        == (other == proposal or ((old self).stands(other) and other.key() != proposal.key()))
     }
   }
 
@@ -167,20 +164,18 @@ pub fn State.propose(edit self, proposal: Proposal) -> Verdict {
     == (proposal.is_shared(limits) and terms_with((old self).standing(), proposal) > 5_000)
 
   // Nobody else's proposal is touched, and nor are this neighbor's others.
-  claim every other: (Text, Name) {
-    other == (proposal.neighbor, proposal.id)
-      or @proposals.get(other) == (old @proposals).get(other)
+  claim every other: ProposalKey {
+    other == proposal.key() or @proposals.get(other) == (old @proposals).get(other)
   }
 
   // Accepting it ends the notice with its id, and no other.
-  claim every key: (Text, Name) {
+  claim every key: ProposalKey {
     @notices.has(key)
-      == ((old @notices).has(key)
-        and not (result is :accepted(_) and key == (proposal.neighbor, proposal.id)))
+      == ((old @notices).has(key) and not (result is :accepted(_) and key == proposal.key()))
   }
 
   // A notice that's left keeps its reason.
-  claim every key: (Text, Name) {
+  claim every key: ProposalKey {
     if @notices.has(key) { @notices.get(key) == (old @notices).get(key) }
   }
 
@@ -189,8 +184,8 @@ pub fn State.propose(edit self, proposal: Proposal) -> Verdict {
   depot = @depot()
   if proposal.demands(depot) is none { return :not_shared }
 
-  key = (proposal.neighbor, proposal.id)
-  proposals = @standing().filter(other => (other.neighbor, other.id) != key) + [proposal]
+  key = proposal.key()
+  proposals = @standing().filter(other => other.key() != key) + [proposal]
   own = proposals.filter(other => other.neighbor == proposal.neighbor)
   if own.sum(other => other.terms.size) > max_terms { return :over_quota }
   if not negotiation.is_workable(depot, proposals) { return :impossible(proposals) }
@@ -201,44 +196,41 @@ pub fn State.propose(edit self, proposal: Proposal) -> Verdict {
   :accepted(proposals)
 }
 
-// Returns the proposals that still stand, or none if the neighbor has neither a proposal nor a
-// notice with that id.
-pub fn State.withdraw(edit self, neighbor: Str, id: Name) -> List<Proposal>? {
-  claim (result is not none)
-    == ((old @proposals).has((neighbor, id)) or (old @notices).has((neighbor, id)))
-  claim not @proposals.has((neighbor, id))
+// Returns the proposals that still stand, or none if that key has no proposal and no notice.
+pub fn State.withdraw(edit self, key: ProposalKey) -> List<Proposal>? {
+  claim (result is not none) == ((old @proposals).has(key) or (old @notices).has(key))
+  claim not @proposals.has(key)
   claim if result is some(left) { left == @standing() }
-  claim every other: (Text, Name) {
-    (other.0 == neighbor and other.1 == id) or @proposals.get(other) == (old @proposals).get(other)
+  claim every other: ProposalKey {
+    other == key or @proposals.get(other) == (old @proposals).get(other)
   }
 
   claim if result is some(left) {
     every other: Proposal {
-      left.has(other)
-        == ((old self).stands(other) and (other.neighbor != neighbor or other.id != id))
+      left.has(other) == ((old self).stands(other) and other.key() != key)
     }
   }
 
-  claim every key: (Text, Name) {
-    @notices.has(key) == ((old @notices).has(key) and (key.0 != neighbor or key.1 != id))
+  claim every other: ProposalKey {
+    @notices.has(other) == ((old @notices).has(other) and other != key)
   }
 
-  claim every key: (Text, Name) {
-    if @notices.has(key) { @notices.get(key) == (old @notices).get(key) }
+  claim every other: ProposalKey {
+    if @notices.has(other) { @notices.get(other) == (old @notices).get(other) }
   }
 
   claim identical(@in_force, old @in_force)
 
-  if not @proposals.has((neighbor, id)) and not @notices.has((neighbor, id)) { return none }
-  @proposals.remove((neighbor, id))
-  @notices.remove((neighbor, id))
+  if not @proposals.has(key) and not @notices.has(key) { return none }
+  @proposals.remove(key)
+  @notices.remove(key)
   @standing()
 }
 
 pub fn State.drop(edit self, proposals: [Proposal], reason: Reason?) {
-  claim every key: (Text, Name) {
+  claim every key: ProposalKey {
     @proposals.get(key)
-      == if any dropped in proposals { key == (dropped.neighbor, dropped.id) } {
+      == if any dropped in proposals { key == dropped.key() } {
         none
       } else {
         (old @proposals).get(key)
@@ -246,9 +238,9 @@ pub fn State.drop(edit self, proposals: [Proposal], reason: Reason?) {
   }
 
   // Each leaves a notice with this reason, and no other notice comes, goes or changes.
-  claim every key: (Text, Name) {
+  claim every key: ProposalKey {
     @notices.get(key)
-      == if any dropped in proposals { key == (dropped.neighbor, dropped.id) } {
+      == if any dropped in proposals { key == dropped.key() } {
         Notice { reason }
       } else {
         (old @notices).get(key)
@@ -256,8 +248,8 @@ pub fn State.drop(edit self, proposals: [Proposal], reason: Reason?) {
   }
 
   for proposal in proposals {
-    @proposals.remove((proposal.neighbor, proposal.id))
-    @notices.put((proposal.neighbor, proposal.id), Notice { reason })
+    @proposals.remove(proposal.key())
+    @notices.put(proposal.key(), Notice { reason })
   }
 }
 
@@ -269,7 +261,7 @@ pub fn State.has_all(self, named: Set<ProposalKey>) -> Bool {
 
 spec fn State.would_leave(self, named: Set<ProposalKey>, left: [Proposal]) -> Bool {
   every proposal: Proposal {
-    left.has(proposal) == (@stands(proposal) and not named.has((proposal.neighbor, proposal.id)))
+    left.has(proposal) == (@stands(proposal) and not named.has(proposal.key()))
   }
 }
 
@@ -279,7 +271,7 @@ pub fn State.left_without(self, named: Set<ProposalKey>) -> List<Proposal>? {
   claim if result is some(left) { @would_leave(named, left) }
 
   if not @has_all(named) { return none }
-  @standing().filter(proposal => not named.has((proposal.neighbor, proposal.id)))
+  @standing().filter(proposal => not named.has(proposal.key()))
 }
 
 // Whether the reason would tell a named proposal's neighbor of something that it doesn't share,
@@ -366,9 +358,9 @@ pub fn State.reload(
   if @is_indiscreet(depot, named, reason, callers) { return :indiscreet }
   if not negotiation.is_workable(depot, left) { return :unworkable(left) }
 
-  dropped = @standing().filter(proposal => named.has((proposal.neighbor, proposal.id)))
+  dropped = @standing().filter(proposal => named.has(proposal.key()))
   prove every key: ProposalKey {
-    named.has(key) == any proposal in dropped { key == (proposal.neighbor, proposal.id) }
+    named.has(key) == any proposal in dropped { key == proposal.key() }
   } by {
     if named.has(key) and @proposals.get(key) is some(terms) {
       prove dropped.has(Proposal { neighbor: key.0, id: key.1, terms })

@@ -167,7 +167,7 @@ fn in_turn<T, E>(key: Str, work: fn() -> T fails E) -> T fails E | Rejection {
 fn respond(neighbor: Str, line: [u8]) -> Text {
   // Every change and every reply is for this neighbor.
   claim before State.propose(_, proposal) { proposal.neighbor == neighbor }
-  claim before State.withdraw(_, caller, _) { caller == neighbor }
+  claim before State.withdraw(_, key) { key.0 == neighbor }
   claim before State.proposals_of(_, caller) { caller == neighbor }
   claim before negotiation.offer(_, _, caller) { caller == neighbor }
   claim before negotiation.conflict(_, _, caller) { caller == neighbor }
@@ -175,7 +175,7 @@ fn respond(neighbor: Str, line: [u8]) -> Text {
   match protocol.parse(line) {
     :propose(id, terms) => propose(Proposal { neighbor, id, terms })
     :withdraw(id) => {
-      (depot, left) = change(state => (state.depot(), state.withdraw(neighbor, id)))
+      (depot, left) = change(state => (state.depot(), state.withdraw((neighbor, id))))
       standing = left else fail Rejection.missing
       reply_with_offer(depot, standing, neighbor)
     }

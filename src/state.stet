@@ -39,6 +39,7 @@ pub fn State.depot(self) -> Frozen<Depot> {
   @in_force.get(only_row) else panic("a start puts the depot's limits in force")
 }
 
+// What the notice with this key would be once the depot's limits were in force.
 spec fn State.notice_under(self, depot: Depot, key: ProposalKey) -> Notice? {
   notice = try @notices.get(key)
   if notice.reason is some(reason) and reasons.gives_away(reason, key.0, depot, depot) {
@@ -168,15 +169,14 @@ pub fn State.propose(edit self, proposal: Proposal) -> Verdict {
     other == proposal.key() or @proposals.get(other) == (old @proposals).get(other)
   }
 
-  // Accepting it ends the notice with its id, and no other.
+  // Accepting it ends the notice with its key. No other notice comes, goes or changes.
   claim every key: ProposalKey {
-    @notices.has(key)
-      == ((old @notices).has(key) and not (result is :accepted(_) and key == proposal.key()))
-  }
-
-  // A notice that's left keeps its reason.
-  claim every key: ProposalKey {
-    if @notices.has(key) { @notices.get(key) == (old @notices).get(key) }
+    @notices.get(key)
+      == if result is :accepted(_) and key == proposal.key() {
+        none
+      } else {
+        (old @notices).get(key)
+      }
   }
 
   claim identical(@in_force, old @in_force)
@@ -199,24 +199,21 @@ pub fn State.propose(edit self, proposal: Proposal) -> Verdict {
 // Returns the proposals that still stand, or none if that key has no proposal and no notice.
 pub fn State.withdraw(edit self, key: ProposalKey) -> List<Proposal>? {
   claim (result is not none) == ((old @proposals).has(key) or (old @notices).has(key))
-  claim not @proposals.has(key)
-  claim if result is some(left) { left == @standing() }
+
+  // The proposal or the notice with that key is gone, and no other comes, goes or changes.
+  claim not @proposals.has(key) and not @notices.has(key)
   claim every other: ProposalKey {
-    other == key or @proposals.get(other) == (old @proposals).get(other)
+    if other != key {
+      @proposals.get(other) == (old @proposals).get(other)
+        and @notices.get(other) == (old @notices).get(other)
+    }
   }
 
+  claim if result is some(left) { left == @standing() }
   claim if result is some(left) {
     every other: Proposal {
       left.has(other) == ((old self).stands(other) and other.key() != key)
     }
-  }
-
-  claim every other: ProposalKey {
-    @notices.has(other) == ((old @notices).has(other) and other != key)
-  }
-
-  claim every other: ProposalKey {
-    if @notices.has(other) { @notices.get(other) == (old @notices).get(other) }
   }
 
   claim identical(@in_force, old @in_force)
@@ -323,12 +320,11 @@ pub fn State.reload(
   claim result is :done or identical(self, old self)
   claim if result is :done {
     identical(@depot(), depot) and every key: ProposalKey {
-      @proposals.get(key) == (if named.has(key) { none } else { (old @proposals).get(key) })
-        and @notices.has(key) == (named.has(key) or (old @notices).has(key))
+      @proposals.get(key) == if named.has(key) { none } else { (old @proposals).get(key) }
     }
   }
 
-  // The reason goes with each of these drops, and with no other.
+  // Each drop leaves a notice with this reason. No other notice comes or goes, or gets the reason.
   claim if result is :done {
     every key: ProposalKey {
       @notices.get(key)

@@ -210,13 +210,11 @@ fn Draft.finish(self, period: Period) -> Depot {
   }
 }
 
-// Returns the earliest crew line whose member has a word in common with the handover, or has a
-// whole name that's between its dashes. That catches a name with no word, such as 101.
+// Returns the earliest crew line whose member is named in the handover's name.
 fn Draft.crew_line_named_by(self, handover: Str) -> Int? {
   claim if result is none {
     every word, _ in @crew_lines { not names.has_word(handover, word) }
   }
 
-  pieces = names.words(handover) + names.spans(handover)
-  pieces.filter_map(piece => @crew_lines.get(piece)).min()
+  names.words_and_spans(handover).filter_map(piece => @crew_lines.get(piece)).min()
 }

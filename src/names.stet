@@ -65,35 +65,26 @@ test words {
   "101"       => []
 }
 
-// Returns each stretch of the name that stands between its dashes or ends.
-pub fn spans(name: Str) -> List<Text> {
+const outside_a_name = ascii_set_where(c => c is not 'a'..='z' | '0'..='9' | '-')
+
+// A span is a stretch of letters, digits and dashes that has no letter or digit on either side, so
+// it's a place where a whole name could stand. Returns those that don't lie within a known one. A
+// known span lies within itself. The text has to be in lower case.
+pub fn spans_outside(text: Str, is_known: fn(Str) -> Bool) -> List<Text> {
   var found = List<Text>()
-  parts = name.split('-').list()
-  for first in 0..parts.size {
-    for last in first..parts.size { found.push(parts[first..last + 1].join("-")) }
-  }
+  for run in text.split_in(outside_a_name) {
+    parts = run.split('-').list()
+    var known_until = 0
+    for first in 0..parts.size {
+      for last in reverse max(first, known_until)..parts.size {
+        span = parts[first..last + 1].join("-")
+        if is_known(span) {
+          known_until = last + 1
+          break
+        }
 
-  found
-}
-
-test spans {
-  "t1-a-b" => ["t1", "t1-a", "t1-a-b", "a", "a-b", "b"]
-  "t1"     => ["t1"]
-}
-
-// Returns those spans that don't lie within a known one. A known span lies within itself.
-pub fn spans_outside(name: Str, is_known: fn(Str) -> Bool) -> List<Text> {
-  var found = List<Text>(), known_until = 0
-  parts = name.split('-').list()
-  for first in 0..parts.size {
-    for last in reverse max(first, known_until)..parts.size {
-      span = parts[first..last + 1].join("-")
-      if is_known(span) {
-        known_until = last + 1
-        break
+        found.push(span)
       }
-
-      found.push(span)
     }
   }
 
@@ -101,6 +92,23 @@ pub fn spans_outside(name: Str, is_known: fn(Str) -> Bool) -> List<Text> {
 }
 
 expect spans_outside("t1-a-b", span => span == "t1-a") == ["t1-a-b", "a-b", "b"]
+expect spans_outside("t1-a/a", span => span == "t1-a") == ["a"]
+
+// A handover's name or a reason names a crew member if one of these is the member's name, or a word
+// of it. The spans are there to catch a name that has no word, such as 101.
+pub fn words_and_spans(text: Str) -> List<Text> {
+  claim every word: Text {
+    if has_word(text, word) { result.has(word) }
+  }
+
+  words(text) + spans_outside(text, _ => false)
+}
+
+test words_and_spans {
+  "t1-a-b" => ["t1-a-b", "t1-a", "t1", "a-b", "a", "b"]
+  "t1"     => ["t1"]
+  "bo2.on" => ["bo", "on", "bo2", "on"]
+}
 
 // Names that can be looked up but not listed, so that they can't find their way into a reply.
 pub type Unlisted { names: Set<Text> }

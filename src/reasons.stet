@@ -5,13 +5,6 @@ import ./names
 
 pub type Reason = Text where 1 <= it.size <= 200 and it.bytes.all(c => c is ' '..='~')
 
-const outside_a_name = ascii_set_where(c => c is not 'a'..='z' | '0'..='9' | '-')
-
-// Returns each whole run of letters, digits and dashes, in lower case.
-fn runs_in(reason: Str) -> List<Text> {
-  reason.lower_ascii().split_in(outside_a_name).map(run => Text(run))
-}
-
 pub spec fn has_no_crew_word(reason: Reason, depot: Depot) -> Bool {
   every word: Text {
     if names.has_word(reason.lower_ascii(), word) { not depot.crew_words.has(word) }
@@ -22,19 +15,16 @@ pub spec fn has_no_crew_word(reason: Reason, depot: Depot) -> Bool {
 fn names_crew(reason: Reason, depot: Depot) -> Bool {
   claim result or has_no_crew_word(reason, depot)
 
-  pieces = names.words(reason.lower_ascii()) + runs_in(reason).flat_map(run => names.spans(run))
-  pieces.any(piece => depot.crew_words.has(piece))
+  names.words_and_spans(reason.lower_ascii()).any(piece => depot.crew_words.has(piece))
 }
 
 // Returns whatever in the reason could be a name, apart from the neighbor's own, those of the
 // handovers that either depot shares with it, and what only stands there as a part of one of those.
 pub fn unshared_names(reason: Reason, neighbor: Str, depot: Depot, next: Depot) -> List<Text> {
-  runs_in(reason).flat_map(run => {
-    names.spans_outside(
-      run,
-      name => name == neighbor or depot.shares(neighbor, name) or next.shares(neighbor, name),
-    )
-  })
+  names.spans_outside(
+    reason.lower_ascii(),
+    name => name == neighbor or depot.shares(neighbor, name) or next.shares(neighbor, name),
+  )
 }
 
 // An id like this is an ordinary word or number in a reason, and doesn't name its proposal.

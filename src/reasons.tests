@@ -14,7 +14,7 @@ fn is_kept_from_north(reason: Reason) -> Bool {
     crew 707 on
     event fuel-stop
     """)
-  gives_away(reason, "north", depot, depot)
+  gives_away(reason, "north", depot)
 }
 
 test "a reason can't name a crew member, however it's capitalized or punctuated" {
@@ -45,8 +45,8 @@ test "a former depot's names stay private, except for a handover that was or is 
   former = depot_with("handover t1 north\nhandover t2 east\nhandover t3 east\ncrew ana on")
   in_force = depot_with("handover t2 north")
   for reason in ["Ana left", "east left", "t3 is off"] {
-    expect gives_away(reason, "north", former, in_force)
+    expect gives_away_former(reason, "north", former, in_force)
   }
 
-  expect not gives_away("t2 replaces t1", "north", former, in_force)
+  expect not gives_away_former("t2 replaces t1", "north", former, in_force)
 }

@@ -7,7 +7,7 @@ import server/store
 import ./depot { Depot }
 import ./names { Name }
 import ./negotiation { Proposal, ProposalKey }
-import ./reasons { Reason }
+import ./reasons { NamesInUse, Reason }
 import ./terms { Term }
 
 // The most terms that one neighbor's standing proposals may have between them.
@@ -42,7 +42,7 @@ pub fn State.depot(self) -> Frozen<Depot> {
 // What the notice with this key would be once the depot's limits were in force.
 spec fn State.notice_under(self, depot: Depot, key: ProposalKey) -> Notice? {
   notice = try @notices.get(key)
-  if notice.reason is some(reason) and reasons.gives_away(reason, key.0, depot, depot) {
+  if notice.reason is some(reason) and reasons.gives_away(reason, key.0, depot) {
     return Notice { reason: none }
   }
 
@@ -65,7 +65,7 @@ pub fn State.put_in_force(edit self, depot: Frozen<Depot>) {
   saved = @notices.all().to_list()
   var indiscreet = Set.of(saved.map(((key, notice)) => (key.0, notice.reason)))
   indiscreet.retain(((neighbor, reason)) => {
-    reason is some(given) and reasons.gives_away(given, neighbor, depot, depot)
+    reason is some(given) and reasons.gives_away(given, neighbor, depot)
   })
 
   losing = saved.filter(((key, notice)) => indiscreet.has((key.0, notice.reason)))
@@ -282,26 +282,16 @@ pub fn State.is_indiscreet(
 ) -> Bool {
   claim if not result and reason is some(given) {
     every key in named {
-      not reasons.gives_away(given, key.0, @depot(), next)
-        and not reasons.gives_away(given, key.0, next, next)
+      not reasons.gives_away_former(given, key.0, @depot(), next)
+        and not reasons.gives_away(given, key.0, next)
     }
   }
 
   given = reason else return false
   depot = @depot()
-  Set.of(named.map(key => key.0)).any(neighbor => {
-    mentioned = Set.of(reasons.unshared_names(given, neighbor, depot, next))
-    reasons.gives_away(given, neighbor, depot, next)
-      or reasons.gives_away(given, neighbor, next, next)
-      or callers.any(caller => mentioned.has(caller.lower_ascii()))
-      or @proposals.all()
-        .keys()
-        .any(
-          ((_, id)) => mentioned.has(id)
-            and not reasons.is_ordinary(id)
-            and not @proposals.has((neighbor, id))
-        )
-  })
+  in_use = NamesInUse { callers, proposals: @proposals.all().keys() }
+  readers = Set.of(named.map(key => key.0))
+  readers.any(reader => reasons.is_indiscreet(given, reader, depot, next, in_use))
 }
 
 // `unworkable` holds the proposals that would have been left.

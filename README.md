@@ -194,7 +194,7 @@ These hold for the depot's limits as they were read, and for requests that run t
 **Only tested:**
 - That a good depot's file is accepted, that one that's cut short is refused or gives the same depot, and that nothing after `end` is ignored.
 - Reading the depot's limits and splitting its lines into words, and recording and looking up who shares what. Recording which end of which line makes each demand. Reading a request's line and its reason, and writing `LIST`, `DROPPED` and the desk's own replies, which includes that they name no crew member.
-- That the spelling check on a reason catches events, handovers, neighbors and proposals, and lets other reasons through. **So it isn't proved that a harmless reason is accepted or kept.** src/state.tests compares the check with a model, on drawn names and reasons.
+- That the spelling check on a reason catches events, handovers, neighbors and proposals, and lets other reasons through. **So it isn't proved that a harmless reason is accepted or kept.** src/reasons.tests compares the check with a model, on drawn names and reasons.
 - That a crew member's name that has no word, such as `101`, is caught, that no other handover's name is refused, and which lines the message gives.
 - That a reload reads the file afresh, the order of its refusals, and that a reply's limits and proposals are from the same moment.
 - That a connection passes the saved proposals to the proved functions and sends what they return, that the store lists them in order of neighbor and id, and that a start gets `--drop-misfits`, carries the drop out and puts its limits in force.

@@ -35,6 +35,9 @@ pub State is saved_state.Stored {
   fn rules(_before: State, _after: State, edit _tx: saved_state.Tx) {}
 }
 
+// Nothing is saved, and no limits are in force. The server gets its State from the store instead.
+pub fn State.empty() -> State { State {} }
+
 pub fn State.depot(self) -> Frozen<Depot> {
   @in_force.get(only_row) else panic("a start puts the depot's limits in force")
 }

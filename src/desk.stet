@@ -1,9 +1,6 @@
 // Answers the operator's desk.
 part of talk
 
-// The key of the turn that all reloads share.
-const reloading = ":reload"
-
 // A start would refuse the depot's file, or couldn't read it.
 data BadFile { message: Text }
 
@@ -14,9 +11,7 @@ fn respond_to_desk(file: cli.File, tokens: Tokens, line: [u8]) -> Text {
     :check(named, reason) => check(file, tokens, named, reason) catch BadFile(bad) {
       protocol.bad_file(bad.message)
     }
-
-    // Otherwise a slow reload could put an older reading of the file in force after a newer one.
-    :reload(named, reason) => in_turn(reloading, () => {
+    :reload(named, reason) => in_turn(:reload, () => {
       reload(file, tokens, named, reason) catch BadFile(bad) { protocol.bad_file(bad.message) }
     })
   }

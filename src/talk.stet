@@ -11,18 +11,17 @@ import server/config
 import server/listener
 import server/rules
 import server/saved_state
-import server/slots
 import ./depot { Depot }
 import ./depot_file
 import ./negotiation { Proposal, ProposalKey }
 import ./protocol { Rejection }
 import ./reasons { Reason }
 import ./state { database, State }
+import ./turns { in_turn, try_in_turn, try_within_share }
 
 const max_hello_size = 1_024
 const max_short_line_size = 4_096
 const max_line_size = 1 << 20
-const max_wait_for_turn = 10s
 
 pub const options: listener.Options = listener.Options {
   idle_timeout: 5m,
@@ -45,10 +44,9 @@ pub fn Tokens.log_locked_out(self, depot: Depot) {
 }
 
 // Each caller has an equal share of the listener's connections, so that none can take another's.
-fn Tokens.connection_limit(self) -> slots.Limit {
+fn Tokens.connection_share(self) -> Int {
   callers = @neighbors.names().size + @desk.names().size
-  share = options.effective_max_connections() / callers
-  slots.Limit { name: "connections", max_per_key: max(share, 1) }
+  max(options.effective_max_connections() / callers, 1)
 }
 
 type Side = neighbor | desk
@@ -67,7 +65,7 @@ pub fn handle_connection(edit connection: listener.Connection, tokens: Tokens, f
 
   {
     caller = sign_in(edit connection, tokens)
-    slots.try_run(tokens.connection_limit(), caller.name, () => {
+    try_within_share(caller.name, tokens.connection_share(), () => {
       converse(edit connection, caller, tokens, file)
     }) else fail Rejection.busy
   } catch Rejection(reason) {
@@ -77,8 +75,7 @@ pub fn handle_connection(edit connection: listener.Connection, tokens: Tokens, f
 
 // A rejection that comes out of this closes the connection.
 fn converse(edit connection: listener.Connection, caller: Caller, tokens: Tokens, file: cli.File) {
-  // A list of notices can be long. It has a turn of its own, so that it waits for no request.
-  in_turn(":greeting {caller.name}", () => connection.send(match caller.side {
+  in_turn(:greeting(caller.name), () => connection.send(match caller.side {
     :neighbor => reply_with_notices(caller.name)
     :desk => protocol.ok([])
   }))
@@ -122,8 +119,6 @@ fn owner_of(token: Str, listed: config.Tokens, socket: net.Conn) -> Text? {
   }
 }
 
-// A caller's long lines are read one at a time, or those that wait for a turn could fill the
-// memory.
 fn answer_next_line(
   edit connection: listener.Connection,
   caller: Caller,
@@ -131,7 +126,7 @@ fn answer_next_line(
   file: cli.File,
 ) {
   line = connection.read_line(max_short_line_size) catch :too_long {
-    return slots.run_when_free(":long-line {caller.name}", () => 1, max_wait_for_turn, () => {
+    return try_in_turn(:long_line(caller.name), () => {
       long_line = connection.read_line(max_line_size)
       answer(edit connection, caller, tokens, file, long_line)
     }) else {
@@ -143,8 +138,6 @@ fn answer_next_line(
   answer(edit connection, caller, tokens, file, line)
 }
 
-// A caller has one request in progress at a time, so that it can't crowd the others out by opening
-// many connections. That includes sending the reply, which holds its memory until it's been read.
 fn answer(
   edit connection: listener.Connection,
   caller: Caller,
@@ -152,16 +145,10 @@ fn answer(
   file: cli.File,
   line: [u8],
 ) {
-  in_turn(caller.name, () => connection.send(match caller.side {
+  in_turn(:request(caller.name), () => connection.send(match caller.side {
     :neighbor => respond(caller.name, line)
     :desk => respond_to_desk(file, tokens, line)
   }))
-}
-
-// A key is a caller's name, or else begins with a colon, which a name in TOKENS' usual form can't
-// have.
-fn in_turn<T, E>(key: Str, work: fn() -> T fails E) -> T fails E | Rejection {
-  slots.run_when_free(key, () => 1, max_wait_for_turn, work) else fail Rejection.busy
 }
 
 fn respond(neighbor: Str, line: [u8]) -> Text {

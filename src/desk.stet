@@ -36,8 +36,8 @@ fn reload(file: cli.File, tokens: Tokens, named: Set<ProposalKey>, reason: Reaso
   if not database.state().has_all(named) { fail Rejection.missing }
 
   depot = read_afresh(file)
-  callers = tokens.neighbors.names()
-  match change(state => state.reload(depot, named, reason, callers)) {
+  neighbors = tokens.neighbors.names()
+  match change(state => state.reload(depot, named, reason, neighbors)) {
     :missing => fail Rejection.missing
     :indiscreet => fail Rejection.bad
     :unworkable(left) => reply_to_trial(depot, left)

@@ -13,6 +13,7 @@ import server/config
 import server/listener
 import server/rules
 import server/saved_state
+import ./callers { Tokens }
 import ./depot { Depot }
 import ./depot_file
 import ./negotiation { Proposal }
@@ -56,7 +57,7 @@ fn load_depot(file: cli.File) -> Depot {
   depot_file.parse(io.read_text(file.path())) catch e { fail config.invalid("--depot", "{e}") }
 }
 
-fn load_tokens() -> talk.Tokens {
+fn load_tokens() -> Tokens {
   neighbors = config.tokens_from_env("TOKENS")
   desk = if settings.has("DESK_TOKENS") {
     config.tokens_from_env("DESK_TOKENS")
@@ -68,7 +69,7 @@ fn load_tokens() -> talk.Tokens {
     fail config.invalid("DESK_TOKENS", "it can't have a name or a token that's in TOKENS too")
   }
 
-  talk.Tokens { neighbors, desk }
+  Tokens { neighbors, desk }
 }
 
 fn load_identity(options: Options) -> tls.Identity? {
@@ -121,7 +122,7 @@ fn put_in_force(depot: Frozen<Depot>) {
   })
 }
 
-fn serve(address: net.Address, identity: tls.Identity?, tokens: talk.Tokens, file: cli.File) {
+fn serve(address: net.Address, identity: tls.Identity?, tokens: Tokens, file: cli.File) {
   has_listened = listener.serve(
     address.host,
     address.port,

@@ -6,11 +6,10 @@ import cli
 import cores
 import io
 import net
-import server/auth_throttle
-import server/config
 import server/listener
 import server/rules
 import server/saved_state
+import ./callers { Caller, Tokens, sign_in }
 import ./depot { Depot }
 import ./depot_file
 import ./negotiation { Proposal, ProposalKey }
@@ -19,7 +18,6 @@ import ./reasons { Reason }
 import ./state { database, State }
 import ./turns { in_turn, try_in_turn, try_within_share }
 
-const max_hello_size = 1_024
 const max_short_line_size = 4_096
 const max_line_size = 1 << 20
 
@@ -32,25 +30,10 @@ pub const options: listener.Options = listener.Options {
   memory_per_connection: 128 << 10,
 }
 
-// No name and no token is in both.
-pub data Tokens { neighbors: config.Tokens, desk: config.Tokens }
-
-pub fn Tokens.log_locked_out(self, depot: Depot) {
-  for neighbor, _ in depot.handovers {
-    if not @neighbors.has(neighbor) {
-      Log.line("neighbor {neighbor} has no token, so it can't call")
-    }
-  }
-}
-
 // Each caller has an equal share of the listener's connections, so that none can take another's.
-fn Tokens.connection_share(self) -> Int {
-  callers = @neighbors.names().size + @desk.names().size
-  max(options.effective_max_connections() / callers, 1)
+fn connection_share(tokens: Tokens) -> Int {
+  max(options.effective_max_connections() / tokens.caller_count(), 1)
 }
-
-type Side = neighbor | desk
-data Caller { side: Side, name: Text }
 
 pub fn handle_connection(edit connection: listener.Connection, tokens: Tokens, file: cli.File) {
   claim before respond(neighbor, _) {
@@ -65,7 +48,7 @@ pub fn handle_connection(edit connection: listener.Connection, tokens: Tokens, f
 
   {
     caller = sign_in(edit connection, tokens)
-    try_within_share(caller.name, tokens.connection_share(), () => {
+    try_within_share(caller.name, connection_share(tokens), () => {
       converse(edit connection, caller, tokens, file)
     }) else fail Rejection.busy
   } catch Rejection(reason) {
@@ -87,35 +70,6 @@ fn converse(edit connection: listener.Connection, caller: Caller, tokens: Tokens
       if reason is :unknown { fail reason }
       connection.send(protocol.rejected(reason))
     }
-  }
-}
-
-fn sign_in(edit connection: listener.Connection, tokens: Tokens) -> Caller {
-  claim if succeeds {
-    last auth_throttle.verify_token_text(_, _, listed) returned answer
-      and answer is :valid(name)
-      and name == result.name
-      and identical(listed, if result.side is :desk { tokens.desk } else { tokens.neighbors })
-  }
-
-  connection.mark_idle()
-  line = connection.read_line(max_hello_size)
-  token = protocol.parse_hello(line) else fail Rejection.denied
-  if owner_of(token, tokens.neighbors, connection.socket) is some(name) {
-    return Caller { side: :neighbor, name }
-  }
-
-  // Each check that fails counts as a wrong guess, so there's no second one without a desk.
-  if tokens.desk.names().is_empty() { fail Rejection.denied }
-  name = owner_of(token, tokens.desk, connection.socket) else fail Rejection.denied
-  Caller { side: :desk, name }
-}
-
-fn owner_of(token: Str, listed: config.Tokens, socket: net.Conn) -> Text? {
-  match auth_throttle.verify_token_text(socket, token, listed) {
-    :valid(name) => name
-    :invalid => none
-    :try_later => fail Rejection.busy
   }
 }
 

@@ -25,9 +25,9 @@ import ./talk
 claim before serve(_, _, _, _) { check_saved_proposals returned _ }
 claim never uses State.drop except [check_saved_proposals, State.reload]
 claim never uses State.reload except [talk.respond_to_desk]
-claim never uses State.propose except [talk.respond]
-claim never uses State.withdraw except [talk.respond]
-claim never uses talk.respond except [talk.handle_connection]
+claim never uses State.propose except [talk.respond_to_neighbor]
+claim never uses State.withdraw except [talk.respond_to_neighbor]
+claim never uses talk.respond_to_neighbor except [talk.handle_connection]
 claim never uses talk.respond_to_desk except [talk.handle_connection]
 
 // The limits in force are those that were checked, until a reload replaces them.

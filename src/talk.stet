@@ -1,6 +1,7 @@
 // Handles one connection: it signs a neighbor or the desk in, and then answers each line. A change
 // gets its reply only once it's safely on disk, and a read sees only what's on disk.
 part desk
+part neighbor
 
 import cli
 import cores
@@ -36,7 +37,7 @@ fn connection_share(tokens: Tokens) -> Int {
 }
 
 pub fn handle_connection(edit connection: listener.Connection, tokens: Tokens, file: cli.File) {
-  claim before respond(neighbor, _) {
+  claim before respond_to_neighbor(neighbor, _) {
     last sign_in returned caller and caller.side is :neighbor and caller.name == neighbor
   }
 
@@ -100,50 +101,20 @@ fn answer(
   line: [u8],
 ) {
   in_turn(:request(caller.name), () => connection.send(match caller.side {
-    :neighbor => respond(caller.name, line)
+    :neighbor => respond_to_neighbor(caller.name, line)
     :desk => respond_to_desk(file, tokens, line)
   }))
 }
 
-fn respond(neighbor: Str, line: [u8]) -> Text {
-  // Every change and every reply is for this neighbor.
-  claim before State.propose(_, proposal) { proposal.neighbor == neighbor }
-  claim before State.withdraw(_, key) { key.0 == neighbor }
-  claim before State.proposals_of(_, caller) { caller == neighbor }
-  claim before negotiation.offer(_, _, caller) { caller == neighbor }
-  claim before negotiation.conflict(_, _, caller) { caller == neighbor }
-
-  match protocol.parse(line) {
-    :propose(id, terms) => propose(Proposal { neighbor, id, terms })
-    :withdraw(id) => {
-      (depot, left) = change(state => (state.depot(), state.withdraw((neighbor, id))))
-      standing = left else fail Rejection.missing
-      reply_with_offer(depot, standing, neighbor)
-    }
-    :show => show(neighbor)
-    :list => protocol.listing(database.state().proposals_of(neighbor))
-    :dropped => reply_with_notices(neighbor)
+pub fn send_goodbye(socket: net.Conn, reason: listener.EndReason) {
+  match reason {
+    :full => _ = Net.write(socket, protocol.rejected(:busy))
+    :too_long => _ = Net.write(socket, protocol.rejected(:long))
+    :draining | :idle | :stopped(_) | :closed | :aborted => {}
   }
 }
 
-fn show(neighbor: Str) -> Text {
-  (depot, standing) = database.state().read(state => (state.depot(), state.standing()))
-  reply_with_offer(depot, standing, neighbor)
-}
-
-// The reply is worked out from the limits that it was judged by, even if a reload comes in between.
-fn propose(proposal: Proposal) -> Text {
-  (depot, verdict) = change(state => (state.depot(), state.propose(proposal)))
-  match verdict {
-    :accepted(standing) => reply_with_offer(depot, standing, proposal.neighbor)
-    :impossible(proposals) => in_background(() => {
-      conflict = negotiation.conflict(depot, proposals, proposal.neighbor)
-      protocol.refusal(conflict else panic("proposals that can't be honored always have a loop"))
-    })
-    :not_shared => fail Rejection.unshared
-    :over_quota => fail Rejection.quota
-  }
-}
+// ## What both sides' commands use
 
 // Changes take effect one after another, so two proposals can't both take the same freedom.
 fn change<T: Copy + Owned>(apply: pure fn(edit State) -> T uses nothing) -> T {
@@ -153,24 +124,8 @@ fn change<T: Copy + Owned>(apply: pure fn(edit State) -> T uses nothing) -> T {
   }
 }
 
-fn reply_with_offer(depot: Depot, standing: [Proposal], neighbor: Str) -> Text {
-  in_background(() => protocol.offer(negotiation.offer(depot, standing, neighbor)))
-}
-
-fn reply_with_notices(neighbor: Str) -> Text {
-  protocol.notices(database.state().notices_of(neighbor))
-}
-
 // A large depot takes a while to read or to reply for, and other callers are served meanwhile.
 fn in_background<T: Copy + Owned, E: Copy>(work: pure fn() -> T fails E uses nothing) -> T
     fails E | listener.EndReason {
   cores.compute(work) else fail listener.EndReason.aborted
-}
-
-pub fn send_goodbye(socket: net.Conn, reason: listener.EndReason) {
-  match reason {
-    :full => _ = Net.write(socket, protocol.rejected(:busy))
-    :too_long => _ = Net.write(socket, protocol.rejected(:long))
-    :draining | :idle | :stopped(_) | :closed | :aborted => {}
-  }
 }

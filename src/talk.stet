@@ -49,24 +49,24 @@ pub fn handle_connection(edit connection: listener.Connection, tokens: Tokens, f
 
   {
     caller = sign_in(edit connection, tokens)
-    try_within_share(caller.name, connection_share(tokens), () => {
-      converse(edit connection, caller, tokens, file)
-    }) else fail Rejection.busy
+    session = Session { caller, tokens, file }
+    try_within_share(caller.name, connection_share(tokens), () => session.converse(edit connection))
+      else fail Rejection.busy
   } catch Rejection(reason) {
     connection.send(protocol.rejected(reason))
   }
 }
 
+// What a connection's requests are answered with, once it has signed in.
+data Session { caller: read Caller, tokens: read Tokens, file: read cli.File }
+
 // A rejection that comes out of this closes the connection.
-fn converse(edit connection: listener.Connection, caller: Caller, tokens: Tokens, file: cli.File) {
-  in_turn(:greeting(caller.name), () => connection.send(match caller.side {
-    :neighbor => reply_with_notices(caller.name)
-    :desk => protocol.ok([])
-  }))
+fn Session.converse(self, edit connection: listener.Connection) {
+  in_turn(:greeting(@caller.name), () => connection.send(@greeting()))
 
   loop {
     connection.mark_idle()  // A shutdown doesn't wait for a connection that is between requests.
-    answer_next_line(edit connection, caller, tokens, file) catch Rejection(reason) {
+    @answer_next_line(edit connection) catch Rejection(reason) {
       // The caller may be speaking another protocol, so its later lines mustn't run as commands.
       if reason is :unknown { fail reason }
       connection.send(protocol.rejected(reason))
@@ -74,35 +74,36 @@ fn converse(edit connection: listener.Connection, caller: Caller, tokens: Tokens
   }
 }
 
-fn answer_next_line(
-  edit connection: listener.Connection,
-  caller: Caller,
-  tokens: Tokens,
-  file: cli.File,
-) {
-  line = connection.read_line(max_short_line_size) catch :too_long {
-    return try_in_turn(:long_line(caller.name), () => {
-      long_line = connection.read_line(max_line_size)
-      answer(edit connection, caller, tokens, file, long_line)
-    }) else {
-      connection.skip_line()
-      fail Rejection.busy
-    }
+fn Session.greeting(self) -> Text {
+  match @caller.side {
+    :neighbor => reply_with_notices(@caller.name)
+    :desk => protocol.ok([])
   }
-
-  answer(edit connection, caller, tokens, file, line)
 }
 
-fn answer(
-  edit connection: listener.Connection,
-  caller: Caller,
-  tokens: Tokens,
-  file: cli.File,
-  line: [u8],
-) {
-  in_turn(:request(caller.name), () => connection.send(match caller.side {
-    :neighbor => respond_to_neighbor(caller.name, line)
-    :desk => respond_to_desk(file, tokens, line)
+fn Session.answer_next_line(self, edit connection: listener.Connection) {
+  line = connection.read_line(max_short_line_size) catch :too_long {
+    return @answer_long_line(edit connection)
+  }
+
+  @answer(edit connection, line)
+}
+
+// A line that doesn't get its turn is still unread, and mustn't be taken for the next request.
+fn Session.answer_long_line(self, edit connection: listener.Connection) {
+  try_in_turn(:long_line(@caller.name), () => {
+    line = connection.read_line(max_line_size)
+    @answer(edit connection, line)
+  }) else {
+    connection.skip_line()
+    fail Rejection.busy
+  }
+}
+
+fn Session.answer(self, edit connection: listener.Connection, line: [u8]) {
+  in_turn(:request(@caller.name), () => connection.send(match @caller.side {
+    :neighbor => respond_to_neighbor(@caller.name, line)
+    :desk => respond_to_desk(@file, @tokens, line)
   }))
 }
 

@@ -24,7 +24,12 @@ pub data Proposal { neighbor: Text, id: Name, terms: List<Term> }
 // A neighbor, and its id for a proposal.
 pub type ProposalKey = (Text, Name)
 
-pub fn Proposal.key(self) -> ProposalKey { (@neighbor, @id) }
+pub fn Proposal.key(self) -> ProposalKey {
+  // State's claims call this too, so it has a claim of its own.
+  claim result.0 == @neighbor and result.1 == @id
+
+  (@neighbor, @id)
+}
 
 pub spec fn Proposal.is_shared(self, depot: Depot) -> Bool {
   every term in @terms { term.only_names(depot.shared_with(@neighbor)) }
